@@ -1,0 +1,14 @@
+# Notes
+
+## Open questions
+- **Should one bad record hold back its whole group?** For now it does. A member with no filing date, or one that's on neither docket, might be the earliest filed, so the lead can't be known. That includes a link to a third division.
+- **How is a number placed after the table is written?** Placing it by filing date would shift numbers that may already be printed. For now a service that holds a different table refuses the new one, so clerks should clear the report first.
+- **What if both divisions printed the same number?** For now an old number is a division and a number together. Text that could mean two cases is called ambiguous, and neither is picked.
+
+## Rules that must always hold
+1. No old number is lost. It resolves to exactly one new number, or it's in the report with the reason, and never both.
+2. Resolving a new number gives itself.
+3. Cases that were consolidated resolve to their lead's new number, and the lead is the earliest filed. Cases that weren't never share a number.
+4. The new numbers in each year and case type run 1, 2, 3 by filing date, with no gap or repeat.
+5. A new number that's printed reads back as the same number.
+6. No table is written unless both dockets were read, and nobody is told that it's saved unless the service said so.
