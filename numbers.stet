@@ -1,0 +1,55 @@
+// Docket numbers from before and after the merger, and how a new one is printed and read.
+
+// Both divisions may have printed the same text, so an old number includes its division.
+pub data OldNumber { division: Text, printed: Text }
+
+pub OldNumber is Shown {
+  fn text(self) -> Text { "{@printed} ({@division})" }
+}
+
+// The merged division's code, such as CEN, which begins each new number.
+pub type DivisionCode = Text where it.size > 0 and it.bytes.all(c => c is 'A'..='Z' | '0'..='9')
+
+// A year has four digits, since 19 and 2019 would otherwise start two sequences for one year.
+pub type Year = Int where 1000 <= it <= 9999
+pub type CaseType = Text where it.size > 0
+pub type Serial = Int where it >= 1
+
+// A number in the merged sequence, which prints as CEN-2019-CV-00042.
+pub data NewNumber { division: DivisionCode, year: Year, case_type: CaseType, serial: Serial }
+
+pub NewNumber is Shown {
+  fn text(self) -> Text { "{@division}-{@year}-{@case_type}-{@serial.zero_pad(5)}" }
+}
+
+// Reads a new number, with or without the zeros that pad its serial.
+pub fn NewNumber.parse(text: Str) -> NewNumber? {
+  (division, after_division) = text.cut('-')
+  (year, after_year) = (try after_division).cut('-')
+  (case_type, serial) = (try after_year).cut_last('-')  // A case type may have hyphens of its own.
+  NewNumber {
+    division: try DivisionCode.of(division),
+    year: try Year.of(try year.bytes.parse_digits(10)),
+    case_type: try CaseType.of(case_type),
+    serial: try Serial.of(try (try serial).bytes.parse_digits(10)),
+  }
+}
+
+pub proof fn printed_number_reads_back(number: NewNumber) {
+  claim NewNumber.parse(number.text()) == number
+
+  spec serial = zero_padded(number.serial, 5)
+  spec after_year = number.case_type.bytes + ['-'] + serial
+  spec after_division = decimal(number.year) + ['-'] + after_year
+  number_reads_back(number.year, 0)
+  number_reads_back(number.serial, 5)
+  prove not number.division.bytes.has('-')
+  prove not decimal(number.year).has('-')
+  prove not serial.has('-')
+  prove number.text().bytes == number.division.bytes + ['-'] + after_division
+  cut_join(number.division, '-', after_division)
+  cut_join(decimal(number.year), '-', after_year)
+  prove after_year.find_last('-') == number.case_type.size
+  prove after_year[..number.case_type.size] == number.case_type.bytes
+  prove after_year[number.case_type.size + 1..] == serial
+}

@@ -1,0 +1,41 @@
+fn civil(serial: Serial) -> NewNumber {
+  NewNumber { division: "CEN", year: 2019, case_type: "CV", serial }
+}
+
+expect "{OldNumber { division: "North", printed: "19-CV-7" }}" == "19-CV-7 (North)"
+
+test "a serial is padded to five digits, and can outgrow them" {
+  expect "{civil(42)}" == "CEN-2019-CV-00042"
+  expect "{civil(123_456)}" == "CEN-2019-CV-123456"
+}
+
+test "a serial can be typed without its padding" {
+  expect NewNumber.parse("CEN-2019-CV-42") == civil(42)
+}
+
+test "a case type can have hyphens and digits" {
+  number = NewNumber { ..civil(3), case_type: "CV-2" }
+  expect NewNumber.parse("CEN-2019-CV-2-00003") == number
+}
+
+test "other text isn't a new number" {
+  text = each(
+    "",
+    "CEN-2019-CV",
+    "CEN-2019-CV-",
+    "CEN-2019--00001",
+    "-2019-CV-00001",
+    "cen-2019-CV-00001",
+    "CEN-19-CV-00001",
+    "CEN-2019-CV-00000",
+    "CEN-2019-CV-+1",
+    "CEN-2019-CV-99999999999999999999",
+  )
+
+  expect NewNumber.parse(text) is none
+}
+
+test "a printed number reads back" (year: Year, case_type: CaseType, serial: Serial) {
+  number = NewNumber { division: "D2", year, case_type, serial }
+  expect NewNumber.parse("{number}") == number
+}
