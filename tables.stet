@@ -1,0 +1,121 @@
+// The table of old and new numbers. Its claims hold however it's filled in.
+
+import idmap { Groups, Id, NamedIdMap }
+import time
+import ./dockets { Filing }
+import ./numbers { CaseType, DivisionCode, NewNumber, OldNumber, Year }
+
+// A docket number from before the merger, or from after it.
+pub type Number = former(OldNumber) | merged(NewNumber)
+
+// One case on the merged docket, which may stand for a whole consolidated group.
+pub data Entry { number: NewNumber, lead: OldNumber, filed: time.Date }
+
+pub type Table {
+  pub readonly division: DivisionCode,
+  entries: NamedIdMap<NewNumber, Entry> = NamedIdMap.new(),
+  cases: NamedIdMap<OldNumber, OldNumber> = NamedIdMap.new(),
+  links: Groups<Entry, OldNumber> = Groups.new(),
+  last_serials: Map<(Year, CaseType), Size> = Map(),
+}
+  // Every stored link leads to an entry, and every old number has one.
+  claim @links.joins(@entries.by_id, @cases.by_id)
+  claim every id: Id<OldNumber> {
+    if @cases.has(id) { @links.owner_of(id) is not none }
+  }
+
+  // An entry is found by its own number and by no other, so no number is repeated.
+  claim every id: Id<Entry> {
+    if @entries.get(id) is some(entry) { @entries.find(entry.number) == id }
+  }
+  claim every number: NewNumber {
+    if @entries.find(number) is some(id) { @entries.at(id).number == number }
+  }
+
+  // Each year and case type has all the serials up to its last, and no others.
+  claim every number: NewNumber {
+    (@entries.find(number) is not none)
+      == (number.division == @division
+        and number.serial <= (@last_serials.get((number.year, number.case_type)) else 0))
+  }
+
+// Returns the number that a case goes by now, or none if the table doesn't have it.
+pub fn Table.resolve(self, number: Number) -> NewNumber? {
+  claim never panics
+
+  id = match number {
+    :former(former) => try @links.owner_of(try @cases.find(former))
+    :merged(merged) => try @entries.find(merged)
+  }
+
+  @entries.at(id).number
+}
+
+pub fn Table.entry(self, number: NewNumber) -> read Entry? {
+  @entries.get(try @entries.find(number))
+}
+
+// Returns the old numbers that resolve to `number` in filing order, so the lead is first.
+pub fn Table.members(self, number: NewNumber) -> List<OldNumber> {
+  id = @entries.find(number) else return []
+  @links.members_of(id).map(member => @cases.at(member))
+}
+
+internal fn Table.empty(division: DivisionCode) -> Table {
+  claim result.division == division
+  claim every former: OldNumber { result.resolve(:former(former)) is none }
+  claim every number: NewNumber { result.entry(number) is none }
+
+  Table { division }
+}
+
+// Gives a case the next number in its year and case type.
+internal fn Table.add_lead(edit self, lead: OldNumber, filing: Filing) -> NewNumber {
+  proved require @resolve(:former(lead)) is none
+
+  claim result.year == filing.year and result.case_type == filing.case_type
+  claim (old self).entry(result) is none
+  claim @entry(result) == Entry { number: result, lead, filed: filing.date }
+  claim @resolve(:former(lead)) == result
+  claim every other: NewNumber { other == result or @entry(other) == (old self).entry(other) }
+  claim every other: OldNumber {
+    other == lead or @resolve(:former(other)) == (old self).resolve(:former(other))
+  }
+
+  serial = (@last_serials.get((filing.year, filing.case_type)) else 0) + 1
+  @last_serials[(filing.year, filing.case_type)] = serial
+  number = NewNumber { division: @division, year: filing.year, case_type: filing.case_type, serial }
+  entry =
+    @entries.add(number, Entry { number, lead, filed: filing.date }) else panic("the serial is new")
+  case = @cases.add(lead, lead) else panic("a case is only placed once")
+  @links.put(entry, case)
+  number
+}
+
+// Has a case resolve to the number that its lead was given.
+internal fn Table.add_member(edit self, member: OldNumber, lead: OldNumber) {
+  proved require @resolve(:former(member)) is none and @resolve(:former(lead)) is not none
+
+  claim @resolve(:former(member)) == (old self).resolve(:former(lead))
+  claim every number: NewNumber { @entry(number) == (old self).entry(number) }
+  claim every other: OldNumber {
+    other == member or @resolve(:former(other)) == (old self).resolve(:former(other))
+  }
+
+  lead_case = @cases.find(lead) else panic("a lead is placed before its members")
+  entry = @links.owner_of(lead_case) else panic("every case has an entry")
+  case = @cases.add(member, member) else panic("a case is only placed once")
+  @links.put(entry, case)
+}
+
+pub proof fn new_number_resolves_to_itself(numbers: Table, number: Number) {
+  claim if numbers.resolve(number) is some(found) { numbers.resolve(:merged(found)) == found }
+  claim if number is :merged(merged) and numbers.resolve(number) is some(found) { found == merged }
+}
+
+pub proof fn serials_have_no_gap(numbers: Table, number: NewNumber, lower: NewNumber) {
+  require numbers.entry(number) is not none
+  require lower == NewNumber { ..number, serial: lower.serial } and lower.serial <= number.serial
+
+  claim numbers.entry(lower) is some(entry) and entry.number == lower
+}
