@@ -2,7 +2,7 @@
 
 import idmap { Groups, Id, NamedIdMap }
 import time
-import ./dockets { Filing }
+import ./dockets { Fault, Filing }
 import ./numbers { CaseType, DivisionCode, NewNumber, OldNumber, Year }
 
 // A docket number from before the merger, or from after it.
@@ -11,8 +11,22 @@ pub type Number = former(OldNumber) | merged(NewNumber)
 // One case on the merged docket, which may stand for a whole consolidated group.
 pub data Entry { number: NewNumber, lead: OldNumber, filed: time.Date }
 
+// Why an old number has no new one. It has a fault itself, or it's consolidated with a number that
+// does, which leaves its group's lead in doubt.
+pub type Reason = faulty(Fault) | consolidated_with(OldNumber)
+
+pub Reason is Shown {
+  fn text(self) -> Text {
+    match self {
+      :faulty(fault) => fault.explanation
+      :consolidated_with(other) => "it's consolidated with {other}, which couldn't be placed"
+    }
+  }
+}
+
 pub type Table {
   pub readonly division: DivisionCode,
+  pub readonly unplaced: Map<OldNumber, Reason> = Map(),
   entries: NamedIdMap<NewNumber, Entry> = NamedIdMap.new(),
   cases: NamedIdMap<OldNumber, OldNumber> = NamedIdMap.new(),
   links: Groups<Entry, OldNumber> = Groups.new(),
@@ -61,8 +75,15 @@ pub fn Table.members(self, number: NewNumber) -> List<OldNumber> {
   @links.members_of(id).map(member => @cases.at(member))
 }
 
+// Returns a line for each number that couldn't be placed, with the reason.
+pub fn Table.report(self) -> Text {
+  var report = ""
+  for number, reason in @unplaced { report.add("{number}: {reason}\n") }
+  report
+}
+
 internal fn Table.empty(division: DivisionCode) -> Table {
-  claim result.division == division
+  claim result.division == division and result.unplaced.is_empty()
   claim every former: OldNumber { result.resolve(:former(former)) is none }
   claim every number: NewNumber { result.entry(number) is none }
 
@@ -106,6 +127,10 @@ internal fn Table.add_member(edit self, member: OldNumber, lead: OldNumber) {
   entry = @links.owner_of(lead_case) else panic("every case has an entry")
   case = @cases.add(member, member) else panic("a case is only placed once")
   @links.put(entry, case)
+}
+
+internal fn Table.add_unplaced(edit self, number: OldNumber, reason: Reason) {
+  @unplaced[number] = reason
 }
 
 pub proof fn new_number_resolves_to_itself(numbers: Table, number: Number) {
