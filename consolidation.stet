@@ -1,7 +1,7 @@
 // Puts cases in filing order, and follows consolidation links to find each one's lead.
 
 import graph
-import ./dockets { Docket, Status, fits, screen }
+import ./dockets { Docket, Status, fits, is_listed, screen }
 import ./numbers { OldNumber }
 
 pub data Record { number: OldNumber, status: Status }
@@ -14,6 +14,10 @@ pub data Grouping { records: List<Record>, positions: Map<OldNumber, Size>, head
 pub fn group(dockets: [Docket]) -> Grouping {
   claim result.is_valid()
   claim every docket in dockets { result.covers(docket) }
+  claim every record in result.records {
+    record.status is :faulty(_) or is_listed(record.number, dockets)
+  }
+
   claim every side: Set<OldNumber> {
     if no_link_leaves(side, dockets) { result.stays_within(side) }
   }
@@ -94,6 +98,7 @@ fn in_filing_order(statuses: Map<OldNumber, Status>) -> List<Record> {
   claim is_in_filing_order(result)
   claim result.all_distinct(record => record.number)
   claim every number, status in statuses { result.has(Record { number, status }) }
+  claim every record in result { statuses.get(record.number) == record.status }
 
   var records = statuses.map((number, status) => Record { number, status })
   records.sort_by(record => {

@@ -38,10 +38,16 @@ pub fn screen(dockets: [Docket]) -> Map<OldNumber, Status> {
     every link in docket.consolidated_with { result.has(link) }
   }
 
+  claim every number, status in result { status is :faulty(_) or is_listed(number, dockets) }
+
   var statuses = listed_statuses(dockets)
   spec listed = statuses
   for at, docket in dockets {
     invariant every number, status in listed { statuses.get(number) == status }
+    invariant every number, status in statuses {
+      status is :faulty(_) or is_listed(number, dockets)
+    }
+
     invariant every done in dockets[..at] {
       every link in done.consolidated_with { statuses.has(link) }
     }
@@ -57,13 +63,20 @@ pub spec fn fits(docket: Docket, status: Status) -> Bool {
   if status is :sound(filing) { docket.filed == filing.date and docket.year == filing.year }
 }
 
+pub spec fn is_listed(number: OldNumber, dockets: [Docket]) -> Bool {
+  any docket in dockets { docket.number == number }
+}
+
 fn listed_statuses(dockets: [Docket]) -> Map<OldNumber, Status> {
   claim every docket in dockets {
     result.get(docket.number) is some(status) and fits(docket, status)
   }
 
+  claim every number, _ in result { is_listed(number, dockets) }
+
   var statuses = Map<OldNumber, Status>()
   for at, docket in dockets {
+    invariant every number, _ in statuses { is_listed(number, dockets) }
     invariant every done in dockets[..at] {
       statuses.get(done.number) is some(known) and fits(done, known)
     }
@@ -79,6 +92,7 @@ fn listed_statuses(dockets: [Docket]) -> Map<OldNumber, Status> {
 fn add_unlisted(edit statuses: Map<OldNumber, Status>, links: [OldNumber]) {
   claim every link in links { statuses.has(link) }
   claim every number, status in old statuses { statuses.get(number) == status }
+  claim every number, status in statuses { status is :faulty(_) or (old statuses).has(number) }
 
   for link in links {
     if not statuses.has(link) { statuses[link] = :faulty(:not_listed) }

@@ -53,6 +53,21 @@ pub type Table {
         and number.serial <= (@last_serials.get((number.year, number.case_type)) else 0))
   }
 
+  // Within a year and case type, a lower serial was filed no later.
+  claim every a: Id<Entry> {
+    every b: Id<Entry> {
+      if @entries.get(a) is some(first)
+          and @entries.get(b) is some(second)
+          and comes_before(first.number, second.number) {
+        first.filed.day_number() <= second.filed.day_number()
+      }
+    }
+  }
+
+spec fn comes_before(a: NewNumber, b: NewNumber) -> Bool {
+  a.year == b.year and a.case_type == b.case_type and a.serial < b.serial
+}
+
 // Returns the number that a case goes by now, or none if the table doesn't have it.
 pub fn Table.resolve(self, number: Number) -> NewNumber? {
   claim never panics
@@ -93,6 +108,9 @@ internal fn Table.empty(division: DivisionCode) -> Table {
 // Gives a case the next number in its year and case type.
 internal fn Table.add_lead(edit self, lead: OldNumber, filing: Filing) -> NewNumber {
   proved require @resolve(:former(lead)) is none
+  proved require every number: NewNumber {
+    if @entry(number) is some(entry) { entry.filed.day_number() <= filing.date.day_number() }
+  }
 
   claim result.year == filing.year and result.case_type == filing.case_type
   claim (old self).entry(result) is none
@@ -130,6 +148,16 @@ internal fn Table.add_member(edit self, member: OldNumber, lead: OldNumber) {
 }
 
 internal fn Table.add_unplaced(edit self, number: OldNumber, reason: Reason) {
+  claim every other: OldNumber {
+    @unplaced.has(other) == (other == number or (old @unplaced).has(other))
+  }
+
+  claim every other: OldNumber {
+    @resolve(:former(other)) == (old self).resolve(:former(other))
+  }
+
+  claim every other: NewNumber { @entry(other) == (old self).entry(other) }
+
   @unplaced[number] = reason
 }
 
@@ -143,4 +171,12 @@ pub proof fn serials_have_no_gap(numbers: Table, number: NewNumber, lower: NewNu
   require lower == NewNumber { ..number, serial: lower.serial } and lower.serial <= number.serial
 
   claim numbers.entry(lower) is some(entry) and entry.number == lower
+}
+
+pub proof fn serials_go_by_filing_date(numbers: Table, a: NewNumber, b: NewNumber) {
+  claim if numbers.entry(a) is some(first)
+      and numbers.entry(b) is some(second)
+      and comes_before(a, b) {
+    first.filed.day_number() <= second.filed.day_number()
+  }
 }
