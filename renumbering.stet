@@ -1,15 +1,89 @@
-// Builds the table of old and new docket numbers when two court divisions merge.
+// Builds the table of old and new docket numbers when two court divisions merge, so that every old
+// number still resolves and each consolidated group has one lead.
 
 pub module
 
+import ./assignment { assign_numbers }
+import ./dockets
 import ./numbers
-
-pub type Serial = numbers.Serial
-
-pub type CaseType = numbers.CaseType
-
-pub type Year = numbers.Year
+import ./tables
 
 pub type OldNumber = numbers.OldNumber
 pub type NewNumber = numbers.NewNumber
 pub type DivisionCode = numbers.DivisionCode
+pub type Year = numbers.Year
+pub type CaseType = numbers.CaseType
+pub type Serial = numbers.Serial
+pub type Docket = dockets.Docket
+pub type Fault = dockets.Fault
+pub type Table = tables.Table
+pub type Number = tables.Number
+pub type Entry = tables.Entry
+pub type Reason = tables.Reason
+
+// The court's records service. The program's provider dials it and sets the time limits. Don't add
+// a verb such as `dials` here: every program would then have to add this package as `trusted`.
+pub port Records {
+  // Returns all of a division's dockets. A provider that only gets some of them has to fail.
+  read_dockets(division: Str) within forever
+    -> found(List<Docket>) | unknown_division | failed(Text)
+}
+
+// `first` and `second` are the divisions' names in the records service.
+pub data Merger { first: Text, second: Text, merged: DivisionCode }
+
+pub type PrepareError =
+  | same_division
+  | unknown_division(Text)
+  | not_read(division: Text, why: Text)
+  | code_in_use(OldNumber)
+
+pub PrepareError is Shown {
+  fn text(self) -> Text {
+    match self {
+      :same_division => "a division can't merge with itself"
+      :unknown_division(division) => "the records service has no division called {division}"
+      :not_read(division, why) => "couldn't read the dockets of {division}: {why}"
+      :code_in_use(number) => "{number} looks like a new number, so choose another division code"
+    }
+  }
+}
+
+// Reads both divisions' dockets and builds their table. It writes nothing, so clerks can go through
+// the report first.
+pub fn prepare(merger: Merger) -> Table fails PrepareError uses Records {
+  claim if succeeds {
+    Records.read_dockets(merger.first) returned :found(_)
+      and Records.read_dockets(merger.second) returned :found(_)
+  }
+
+  if merger.first == merger.second { fail :same_division }
+  both = read_division(merger.first) + read_division(merger.second)
+  if both.first_where(docket => looks_new(docket.number, merger.merged)) is some(docket) {
+    fail :code_in_use(docket.number)
+  }
+
+  assign_numbers(merger.merged, both)
+}
+
+fn read_division(division: Str) -> List<Docket> fails PrepareError {
+  match Records.read_dockets(division) {
+    :found(listed) => {
+      if listed.first_where(docket => docket.number.division != division) is some(stray) {
+        fail :not_read(division, "the service's answer included {stray.number}")
+      }
+
+      listed
+    }
+    :unknown_division => fail :unknown_division(division)
+    :failed(why) => fail :not_read(division, why)
+    :timed_out => fail :not_read(division, "it timed out")
+    :canceled => fail :not_read(division, "it was canceled")
+    :malformed => fail :not_read(division, "the service's answer was malformed")
+  }
+}
+
+// If an old number could be taken for a new one, a filing that has it could lead to the wrong case.
+fn looks_new(number: OldNumber, code: DivisionCode) -> Bool {
+  NewNumber.parse(number.printed.trim().upper_ascii())?.division == code
+}

@@ -1,0 +1,50 @@
+import ./samples { civil, north, south }
+
+with renumbering
+
+fn merger() -> Merger { Merger { first: "North", second: "South", merged: "CEN" } }
+
+fn sample_dockets() -> List<Docket> {
+  [
+    civil(north("1"), "2019-02-01", [south("1")]),
+    civil(north("2"), "2019-03-01"),
+    civil(south("1"), "2019-01-01"),
+  ]
+}
+
+test "both divisions' dockets go into the table" {
+  Records.load(sample_dockets())
+  table = prepare(merger())
+  expect table.resolve(:former(each(north("1"), south("1"))))?.text() == "CEN-2019-CV-00001"
+  expect table.resolve(:former(north("2")))?.text() == "CEN-2019-CV-00002"
+}
+
+test "a division may be empty, but it has to exist" {
+  Records.load([civil(north("1"), "2019-02-01")])
+  expect prepare(merger()) fails :unknown_division("South")
+  Records.add_division("South")
+  expect prepare(merger()).resolve(:former(north("1"))) is not none
+}
+
+test "a division can't merge with itself" {
+  Records.load(sample_dockets())
+  expect prepare(Merger { ..merger(), second: "North" }) fails :same_division
+}
+
+test "a read that goes wrong gives no table" {
+  Records.read_dockets.answer_next(:found([]))
+  Records.read_dockets.answer_next(each(:failed("down"), :timed_out, :canceled, :malformed))
+  expect prepare(merger()) fails :not_read("South", _)
+}
+
+test "an answer with another division's docket is refused" {
+  Records.read_dockets.answer_next(:found([civil(south("1"), "2019-01-01")]))
+  expect prepare(merger()) fails :not_read("North", "the service's answer included 1 (South)")
+}
+
+test "the merged code can't make an old number look like a new one" {
+  clash = north(each("CEN-2019-CV-00001", "cen-2019-cv-1 "))
+  Records.load(sample_dockets() + [civil(clash, "2019-04-01")])
+  expect prepare(merger()) fails :code_in_use(number) and number == clash
+  expect prepare(Merger { ..merger(), merged: "MID" }).unplaced.is_empty()
+}
