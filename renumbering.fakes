@@ -1,7 +1,10 @@
 // A stand-in records service for tests. A test that says `with renumbering` gets an empty one, and
 // fills it by `Records.load`.
 
-pub shared type FakeRecords { dockets: Map<Text, List<Docket>> = Map() }
+pub shared type FakeRecords {
+  dockets: Map<Text, List<Docket>> = Map(),
+  tables: Map<Text, List<Row>> = Map(),
+}
 
 pub fn FakeRecords.new() -> FakeRecords { FakeRecords {} }
 
@@ -17,9 +20,16 @@ pub fn FakeRecords.add_division(edit self, division: Str) {
   _ = @dockets.get_or_insert(division, [])
 }
 
+// Returns the table that was written under a merged division's code.
+pub fn FakeRecords.saved_rows(self, division: Str) -> List<Row>? { try @tables.get(division) }
+
 pub FakeRecords is Records {
   fn read_dockets(self, division: Str) -> Records.read_dockets {
     :found(@dockets.get(division) else return :unknown_division)
+  }
+
+  fn write_table(edit self, division: Str, rows: [Row]) -> Records.write_table {
+    if @tables.get_or_insert(division, copy rows) == rows { :saved } else { :has_other_table }
   }
 }
 

@@ -19,6 +19,7 @@ pub type Fault = dockets.Fault
 pub type Table = tables.Table
 pub type Number = tables.Number
 pub type Entry = tables.Entry
+pub type Row = tables.Row
 pub type Reason = tables.Reason
 
 // The court's records service. The program's provider dials it and sets the time limits. Don't add
@@ -27,6 +28,11 @@ pub port Records {
   // Returns all of a division's dockets. A provider that only gets some of them has to fail.
   read_dockets(division: Str) within forever
     -> found(List<Docket>) | unknown_division | failed(Text)
+
+  // Saves all of the rows or none. Writing the same rows again has to answer :saved, so that a
+  // retry is safe. A different table has to be refused, since the saved numbers may be in print.
+  write_table(division: Str, rows: [Row]) keeps within forever
+    -> saved | has_other_table | failed(Text)
 }
 
 // `first` and `second` are the divisions' names in the records service.
@@ -49,9 +55,22 @@ pub PrepareError is Shown {
   }
 }
 
+// After :not_confirmed the table may or may not be saved, and it's safe to publish it again.
+pub type PublishError = has_other_table | not_confirmed(why: Text)
+
+pub PublishError is Shown {
+  fn text(self) -> Text {
+    match self {
+      :has_other_table => "the records service already has a different table for this division"
+      :not_confirmed(why) => "the records service didn't confirm that it saved the table: {why}"
+    }
+  }
+}
+
 // Reads both divisions' dockets and builds their table. It writes nothing, so clerks can go through
 // the report first.
 pub fn prepare(merger: Merger) -> Table fails PrepareError uses Records {
+  claim Records.write_table never called
   claim if succeeds {
     Records.read_dockets(merger.first) returned :found(_)
       and Records.read_dockets(merger.second) returned :found(_)
@@ -64,6 +83,24 @@ pub fn prepare(merger: Merger) -> Table fails PrepareError uses Records {
   }
 
   assign_numbers(merger.merged, both)
+}
+
+// Writes the table to the records service, under the merged division's code.
+pub fn publish(table: Table) fails PublishError uses Records {
+  claim before Records.write_table(division, rows) {
+    division == table.division and rows == table.rows()
+  }
+
+  claim succeeds == (Records.write_table returned :saved)
+
+  match Records.write_table(table.division, table.rows()) {
+    :saved => {}
+    :has_other_table => fail :has_other_table
+    :failed(why) => fail :not_confirmed(why)
+    :timed_out => fail :not_confirmed("it timed out")
+    :canceled => fail :not_confirmed("it was canceled")
+    :malformed => fail :not_confirmed("its answer was malformed")
+  }
 }
 
 fn read_division(division: Str) -> List<Docket> fails PrepareError {

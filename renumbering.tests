@@ -1,3 +1,4 @@
+import tasks
 import ./samples { civil, north, south }
 
 with renumbering
@@ -47,4 +48,53 @@ test "the merged code can't make an old number look like a new one" {
   Records.load(sample_dockets() + [civil(clash, "2019-04-01")])
   expect prepare(merger()) fails :code_in_use(number) and number == clash
   expect prepare(Merger { ..merger(), merged: "MID" }).unplaced.is_empty()
+}
+
+test "publishing writes a row for each placed number, and preparing writes nothing" {
+  Records.load(sample_dockets() + [Docket { ..civil(south("2"), "2019-01-01"), filed: none }])
+  table = prepare(merger())
+  expect Records.saved_rows("CEN") is none
+
+  publish(table)
+  rows = Records.saved_rows("CEN") else panic("the table was published")
+  expect rows.map(row => "{row.former} {row.merged} {row.is_lead}") == [
+    "1 (South) CEN-2019-CV-00001 true",
+    "1 (North) CEN-2019-CV-00001 false",
+    "2 (North) CEN-2019-CV-00002 true",
+  ]
+}
+
+test "a write that isn't confirmed fails, and can be tried again" {
+  Records.load(sample_dockets())
+  table = prepare(merger())
+  Records.write_table.answer_next(each(:failed("down"), :timed_out, :canceled, :malformed))
+  expect publish(table) fails :not_confirmed(_)
+  publish(table)
+  publish(prepare(merger()))
+  expect Records.saved_rows("CEN") == table.rows()
+}
+
+test "a case that turns up later doesn't shift the published numbers" {
+  Records.load(sample_dockets())
+  table = prepare(merger())
+  publish(table)
+  Records.load([civil(south("0"), "2019-01-15")])
+  expect publish(prepare(merger())) fails :has_other_table
+  expect Records.saved_rows("CEN") == table.rows()
+}
+
+fn try_to_publish(table: Table) -> Bool {
+  publish(table) catch _ { return false }
+  true
+}
+
+test "when two clerks publish at once, only the one whose table is saved is told so" {
+  Records.load(sample_dockets())
+  earlier = prepare(merger())
+  Records.load([civil(south("0"), "2019-01-15")])
+  versions: List<Table> = [earlier, prepare(merger())]
+  confirmed = simulate(() => tasks.map(versions, table => try_to_publish(table)))
+  for at, table in versions {
+    if confirmed[at] { expect Records.saved_rows("CEN") == table.rows() }
+  }
 }

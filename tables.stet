@@ -11,6 +11,9 @@ pub type Number = former(OldNumber) | merged(NewNumber)
 // One case on the merged docket, which may stand for a whole consolidated group.
 pub data Entry { number: NewNumber, lead: OldNumber, filed: time.Date }
 
+// One line of the table, as it's written to the records service.
+pub data Row { former: OldNumber, merged: NewNumber, is_lead: Bool }
+
 // Why an old number has no new one. It has a fault itself, or it's consolidated with a number that
 // does, which leaves its group's lead in doubt.
 pub type Reason = faulty(Fault) | consolidated_with(OldNumber)
@@ -36,6 +39,14 @@ pub type Table {
   claim @links.joins(@entries.by_id, @cases.by_id)
   claim every id: Id<OldNumber> {
     if @cases.has(id) { @links.owner_of(id) is not none }
+  }
+
+  // An old number is stored under its own name.
+  claim every id: Id<OldNumber> {
+    if @cases.get(id) is some(former) { @cases.find(former) == id }
+  }
+  claim every former: OldNumber {
+    if @cases.find(former) is some(id) { @cases.at(id) == former }
   }
 
   // An entry is found by its own number and by no other, so no number is repeated.
@@ -88,6 +99,20 @@ pub fn Table.entry(self, number: NewNumber) -> read Entry? {
 pub fn Table.members(self, number: NewNumber) -> List<OldNumber> {
   id = @entries.find(number) else return []
   @links.members_of(id).map(member => @cases.at(member))
+}
+
+// Returns a row for each old number that was placed, in filing order.
+pub fn Table.rows(self) -> List<Row> {
+  claim every row in result { @resolve(:former(row.former)) == row.merged }
+  claim every former: OldNumber {
+    @resolve(:former(former)) is none or any row in result { row.former == former }
+  }
+
+  @cases.by_id.ids().map(id => {
+    former = @cases.at(id)
+    entry = @entries.at(@links.owner_of(id) else panic("every case has an entry"))
+    Row { former, merged: entry.number, is_lead: entry.lead == former }
+  })
 }
 
 // Returns a line for each number that couldn't be placed, with the reason.
