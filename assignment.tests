@@ -124,6 +124,11 @@ test "the table matches a plain model, whatever order the dockets come in" (
       expected = model_text(dockets, leads, number)
       expect new_text(table, number) == expected and new_text(reordered, number) == expected
       expect table.unplaced.has(number) == (expected is none)
+      if table.resolve(:former(number)) is some(merged) {
+        expect table.look_up(number.printed) == :found(merged)
+        expect table.look_up(merged.text()) == :found(merged)
+        expect table.members(merged).has(number)
+      }
     }
   }
 }

@@ -35,6 +35,9 @@ pub fn NewNumber.parse(text: Str) -> NewNumber? {
   }
 }
 
+// Numbers that differ only in capitals or surrounding space look the same to someone who types one.
+pub fn plain_spelling(printed: Str) -> Text { printed.trim().upper_ascii() }
+
 pub proof fn printed_number_reads_back(number: NewNumber) {
   claim NewNumber.parse(number.text()) == number
 

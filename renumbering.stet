@@ -20,6 +20,7 @@ pub type Table = tables.Table
 pub type Number = tables.Number
 pub type Entry = tables.Entry
 pub type Row = tables.Row
+pub type Lookup = tables.Lookup
 pub type Reason = tables.Reason
 
 // The court's records service. The program's provider dials it and sets the time limits. Don't add
@@ -122,5 +123,5 @@ fn read_division(division: Str) -> List<Docket> fails PrepareError {
 
 // If an old number could be taken for a new one, a filing that has it could lead to the wrong case.
 fn looks_new(number: OldNumber, code: DivisionCode) -> Bool {
-  NewNumber.parse(number.printed.trim().upper_ascii())?.division == code
+  NewNumber.parse(numbers.plain_spelling(number.printed))?.division == code
 }

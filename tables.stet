@@ -3,7 +3,7 @@
 import idmap { Groups, Id, NamedIdMap }
 import time
 import ./dockets { Fault, Filing }
-import ./numbers { CaseType, DivisionCode, NewNumber, OldNumber, Year }
+import ./numbers { CaseType, DivisionCode, NewNumber, OldNumber, Year, plain_spelling }
 
 // A docket number from before the merger, or from after it.
 pub type Number = former(OldNumber) | merged(NewNumber)
@@ -27,6 +27,13 @@ pub Reason is Shown {
   }
 }
 
+// What some text from a filing or a letter refers to.
+pub type Lookup =
+  | found(NewNumber)
+  | ambiguous(List<OldNumber>)
+  | unplaced(OldNumber, Reason)
+  | unknown
+
 pub type Table {
   pub readonly division: DivisionCode,
   pub readonly unplaced: Map<OldNumber, Reason> = Map(),
@@ -34,6 +41,7 @@ pub type Table {
   cases: NamedIdMap<OldNumber, OldNumber> = NamedIdMap.new(),
   links: Groups<Entry, OldNumber> = Groups.new(),
   last_serials: Map<(Year, CaseType), Size> = Map(),
+  by_spelling: Map<Text, List<OldNumber>> = Map(),
 }
   // Every stored link leads to an entry, and every old number has one.
   claim @links.joins(@entries.by_id, @cases.by_id)
@@ -89,6 +97,26 @@ pub fn Table.resolve(self, number: Number) -> NewNumber? {
   }
 
   @entries.at(id).number
+}
+
+// Finds an old or a new number by its text alone, ignoring capitals and surrounding space. If that
+// could mean more than one case, the caller has to ask which, and then `resolve` it.
+pub fn Table.look_up(self, printed: Str) -> Lookup {
+  spelling = plain_spelling(printed)
+  if NewNumber.parse(spelling) is some(merged) and @entry(merged) is not none {
+    return :found(merged)
+  }
+
+  candidates = @by_spelling.get(spelling) else return :unknown
+  first = candidates[0]
+  if @resolve(:former(first)) is some(merged)
+      and candidates.all(other => @resolve(:former(other)) == merged) {
+    :found(merged)
+  } else if candidates.size == 1 {
+    :unplaced(first, @unplaced[first])
+  } else {
+    :ambiguous(candidates)
+  }
 }
 
 pub fn Table.entry(self, number: NewNumber) -> read Entry? {
@@ -153,6 +181,7 @@ internal fn Table.add_lead(edit self, lead: OldNumber, filing: Filing) -> NewNum
     @entries.add(number, Entry { number, lead, filed: filing.date }) else panic("the serial is new")
   case = @cases.add(lead, lead) else panic("a case is only placed once")
   @links.put(entry, case)
+  add_spelling(edit @by_spelling, lead)
   number
 }
 
@@ -170,6 +199,7 @@ internal fn Table.add_member(edit self, member: OldNumber, lead: OldNumber) {
   entry = @links.owner_of(lead_case) else panic("every case has an entry")
   case = @cases.add(member, member) else panic("a case is only placed once")
   @links.put(entry, case)
+  add_spelling(edit @by_spelling, member)
 }
 
 internal fn Table.add_unplaced(edit self, number: OldNumber, reason: Reason) {
@@ -184,6 +214,11 @@ internal fn Table.add_unplaced(edit self, number: OldNumber, reason: Reason) {
   claim every other: NewNumber { @entry(other) == (old self).entry(other) }
 
   @unplaced[number] = reason
+  add_spelling(edit @by_spelling, number)
+}
+
+fn add_spelling(edit by_spelling: Map<Text, List<OldNumber>>, number: OldNumber) {
+  by_spelling.get_or_insert(plain_spelling(number.printed), []).push(number)
 }
 
 pub proof fn new_number_resolves_to_itself(numbers: Table, number: Number) {

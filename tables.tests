@@ -30,3 +30,37 @@ test "a number that was never given out finds nothing" {
   expect numbers.resolve(:merged(other)) is none and numbers.members(other).is_empty()
   expect numbers.resolve(:former(south("1"))) is none
 }
+
+test "an old or a new number is found as someone would type it" {
+  var numbers = Table.empty("CEN")
+  number = numbers.add_lead(north("19-CV-7"), filing(2019, "CV"))
+  typed = each("19-CV-7", " 19-cv-7 ", "CEN-2019-CV-00001", "cen-2019-cv-1")
+  expect numbers.look_up(typed) == :found(number)
+  expect numbers.look_up(each("", "19-CV-8", "CEN-2019-CV-00002")) == :unknown
+}
+
+test "text that both divisions printed is ambiguous, even if one case is unplaced" {
+  var numbers = Table.empty("CEN")
+  _ = numbers.add_lead(north("19-CV-7"), filing(2019, "CV"))
+  other = south(each("19-CV-7", "19-cv-7"))
+  if each(true, false) {
+    _ = numbers.add_lead(other, filing(2019, "CV"))
+  } else {
+    numbers.add_unplaced(other, :faulty(:no_filing_date))
+  }
+
+  expect numbers.look_up("19-CV-7") == :ambiguous([north("19-CV-7"), other])
+}
+
+test "text that both divisions printed is found if they're consolidated" {
+  var numbers = Table.empty("CEN")
+  number = numbers.add_lead(north("7"), filing(2019, "CV"))
+  numbers.add_member(south("7"), north("7"))
+  expect numbers.look_up("7") == :found(number)
+}
+
+test "looking up an unplaced number gives the reason" {
+  var numbers = Table.empty("CEN")
+  numbers.add_unplaced(north("7"), :faulty(:bad_year))
+  expect numbers.look_up("7") == :unplaced(north("7"), :faulty(:bad_year))
+}
