@@ -12,3 +12,15 @@
 4. The new numbers in each year and case type run 1, 2, 3 by filing date, with no gap or repeat.
 5. A new number that's printed reads back as the same number.
 6. No table is written unless both dockets were read, and nobody is told that it's saved unless the service said so.
+
+## Other rules
+- Only a lead uses up a new number, which is in the lead's year and case type.
+- A case's year is the one on its docket, even if it was filed in another.
+- Cases filed on the same day go by division name, and then by number, shorter ones first. That also picks a lead in a tie.
+- A link counts in both directions and through other cases. It has to spell the division and the number exactly as the docket does, and so does a call of `resolve`. `look_up` ignores ASCII capitals and surrounding space.
+- A case type is trimmed and put in ASCII capitals, so `cv` and `CV` share a sequence.
+- A docket has a fault if its number or case type is blank, it has no filing date, or its year doesn't have four digits.
+- A docket may be listed more than once, and all of its links count. If the year, case type or filing date differ, that's a fault.
+- The merged division's code is capitals and digits. It's refused if a docket's old number would read as a new number with that code.
+- A serial is padded to five digits, and may have more.
+- If the service's answer for one division has a docket of another, the read fails.
