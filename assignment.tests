@@ -51,6 +51,21 @@ test "a fault holds back its whole group, and nothing else" {
   ]
 }
 
+test "a long chain of links collapses under the case at its far end" {
+  size = 20_000
+  dockets = List.filled_by(size, at => {
+    if at == size - 1 {
+      civil(number_at(at), "2019-01-01")
+    } else {
+      civil(number_at(at), "2019-01-02", [number_at(at + 1)])
+    }
+  })
+
+  table = assign_numbers("CEN", dockets)
+  number = table.resolve(:former(number_at(0))) else panic("nothing has a fault")
+  expect table.entry(number)?.lead == number_at(size - 1) and table.members(number).size == size
+}
+
 // A generated docket has few possible dates and types, so that ties are common. Its number is its
 // position, and a link is to one of those or to the number just past them.
 type Small = Int where 0 <= it <= 3

@@ -65,6 +65,13 @@ pub type Table {
     if @entries.find(number) is some(id) { @entries.at(id).number == number }
   }
 
+  // No entry uses up a serial without a case: its own lead resolves to it.
+  claim every id: Id<Entry> {
+    if @entries.get(id) is some(entry) {
+      @cases.find(entry.lead) is some(lead) and @links.owner_of(lead) == id
+    }
+  }
+
   // Each year and case type has all the serials up to its last, and no others.
   claim every number: NewNumber {
     (@entries.find(number) is not none)
@@ -230,7 +237,7 @@ pub proof fn serials_have_no_gap(numbers: Table, number: NewNumber, lower: NewNu
   require numbers.entry(number) is not none
   require lower == NewNumber { ..number, serial: lower.serial } and lower.serial <= number.serial
 
-  claim numbers.entry(lower) is some(entry) and entry.number == lower
+  claim numbers.entry(lower) is some(entry) and numbers.resolve(:former(entry.lead)) == lower
 }
 
 pub proof fn serials_go_by_filing_date(numbers: Table, a: NewNumber, b: NewNumber) {
