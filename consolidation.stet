@@ -47,14 +47,6 @@ fn linked_sets(
 
   var sets = graph.UnionFind.new()
   for at, docket in dockets {
-    invariant every side: Set<OldNumber> {
-      if no_link_leaves(side, dockets) { stays_within(sets, records, side) }
-    }
-
-    invariant every done in dockets[..at] {
-      joins(sets, positions, done.number, done.consolidated_with)
-    }
-
     for link_at, link in docket.consolidated_with {
       invariant every side: Set<OldNumber> {
         if no_link_leaves(side, dockets) { stays_within(sets, records, side) }
@@ -117,13 +109,7 @@ fn positions_of(records: [Record]) -> Map<OldNumber, Size> {
   claim if records.all_distinct(record => record.number) { is_indexed(records, result) }
 
   var positions = Map<OldNumber, Size>()
-  for position, record in records {
-    invariant if records.all_distinct(each => each.number) {
-      is_indexed(records[..position], positions)
-    }
-
-    positions[record.number] = position
-  }
+  for position, record in records { positions[record.number] = position }
 
   positions
 }

@@ -41,13 +41,7 @@ pub fn screen(dockets: [Docket]) -> Map<OldNumber, Status> {
   claim every number, status in result { status is :faulty(_) or is_listed(number, dockets) }
 
   var statuses = listed_statuses(dockets)
-  spec listed = statuses
   for at, docket in dockets {
-    invariant every number, status in listed { statuses.get(number) == status }
-    invariant every number, status in statuses {
-      status is :faulty(_) or is_listed(number, dockets)
-    }
-
     invariant every done in dockets[..at] {
       every link in done.consolidated_with { statuses.has(link) }
     }
@@ -76,7 +70,6 @@ fn listed_statuses(dockets: [Docket]) -> Map<OldNumber, Status> {
 
   var statuses = Map<OldNumber, Status>()
   for at, docket in dockets {
-    invariant every number, _ in statuses { is_listed(number, dockets) }
     invariant every done in dockets[..at] {
       statuses.get(done.number) is some(known) and fits(done, known)
     }

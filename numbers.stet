@@ -44,15 +44,7 @@ pub proof fn printed_number_reads_back(number: NewNumber) {
   spec serial = zero_padded(number.serial, 5)
   spec after_year = number.case_type.bytes + ['-'] + serial
   spec after_division = decimal(number.year) + ['-'] + after_year
-  number_reads_back(number.year, 0)
   number_reads_back(number.serial, 5)
-  prove not number.division.bytes.has('-')
   prove not decimal(number.year).has('-')
-  prove not serial.has('-')
   prove number.text().bytes == number.division.bytes + ['-'] + after_division
-  cut_join(number.division, '-', after_division)
-  cut_join(decimal(number.year), '-', after_year)
-  prove after_year.find_last('-') == number.case_type.size
-  prove after_year[..number.case_type.size] == number.case_type.bytes
-  prove after_year[number.case_type.size + 1..] == serial
 }
