@@ -38,7 +38,7 @@ pub fn screen(dockets: [Docket]) -> Map<OldNumber, Status> {
     every link in docket.consolidated_with { result.has(link) }
   }
 
-  claim every number, status in result { status is :faulty(_) or is_listed(number, dockets) }
+  claim every number, status in result { is_justified(number, status, dockets) }
 
   var statuses = listed_statuses(dockets)
   for at, docket in dockets {
@@ -52,9 +52,49 @@ pub fn screen(dockets: [Docket]) -> Map<OldNumber, Status> {
   statuses
 }
 
-// A number only counts as sound with the date and the year that its docket gives.
+// A number only counts as sound with the date, the year and the case type that its docket gives.
 pub spec fn fits(docket: Docket, status: Status) -> Bool {
-  if status is :sound(filing) { docket.filed == filing.date and docket.year == filing.year }
+  if status is :sound(filing) {
+    first_fault(docket) is none
+      and docket.filed == filing.date
+      and docket.year == filing.year
+      and plain_case_type(docket) == filing.case_type
+  }
+}
+
+pub spec fn is_justified(number: OldNumber, status: Status, dockets: [Docket]) -> Bool {
+  match status {
+    :sound(_) => any docket in dockets { docket.number == number and fits(docket, status) }
+    :faulty(fault) => has_fault(number, fault, dockets)
+  }
+}
+
+// What the dockets have to show before a number may be reported with this fault.
+pub spec fn has_fault(number: OldNumber, fault: Fault, dockets: [Docket]) -> Bool {
+  match fault {
+    :not_listed => is_linked_to(number, dockets) and not is_listed(number, dockets)
+    :conflicting_records => any a in dockets {
+      any b in dockets { a.number == number and b.number == number and differ(a, b) }
+    }
+    else => any docket in dockets { docket.number == number and first_fault(docket) == fault }
+  }
+}
+
+spec fn first_fault(docket: Docket) -> Fault? {
+  if docket.number.printed.is_blank() { return :blank_number }
+  if docket.filed is none { return :no_filing_date }
+  if docket.year < 1000 or docket.year > 9999 { return :bad_year }
+  if plain_case_type(docket).is_blank() { :no_case_type } else { none }
+}
+
+spec fn differ(a: Docket, b: Docket) -> Bool {
+  a.year != b.year or a.filed != b.filed or plain_case_type(a) != plain_case_type(b)
+}
+
+pub spec fn plain_case_type(docket: Docket) -> Text { docket.case_type.trim().upper_ascii() }
+
+pub spec fn is_linked_to(number: OldNumber, dockets: [Docket]) -> Bool {
+  any docket in dockets { docket.consolidated_with.has(number) }
 }
 
 pub spec fn is_listed(number: OldNumber, dockets: [Docket]) -> Bool {
@@ -66,13 +106,15 @@ fn listed_statuses(dockets: [Docket]) -> Map<OldNumber, Status> {
     result.get(docket.number) is some(status) and fits(docket, status)
   }
 
-  claim every number, _ in result { is_listed(number, dockets) }
+  claim every number, status in result { is_justified(number, status, dockets) }
 
   var statuses = Map<OldNumber, Status>()
   for at, docket in dockets {
     invariant every done in dockets[..at] {
       statuses.get(done.number) is some(known) and fits(done, known)
     }
+
+    invariant every number, known in statuses { is_justified(number, known, dockets) }
 
     status = status_of(docket)
     conflicts = statuses.get(docket.number) is some(earlier) and earlier != status
@@ -85,7 +127,9 @@ fn listed_statuses(dockets: [Docket]) -> Map<OldNumber, Status> {
 fn add_unlisted(edit statuses: Map<OldNumber, Status>, links: [OldNumber]) {
   claim every link in links { statuses.has(link) }
   claim every number, status in old statuses { statuses.get(number) == status }
-  claim every number, status in statuses { status is :faulty(_) or (old statuses).has(number) }
+  claim every number, status in statuses {
+    (old statuses).has(number) or (links.has(number) and status == :faulty(:not_listed))
+  }
 
   for link in links {
     if not statuses.has(link) { statuses[link] = :faulty(:not_listed) }
@@ -93,11 +137,15 @@ fn add_unlisted(edit statuses: Map<OldNumber, Status>, links: [OldNumber]) {
 }
 
 fn status_of(docket: Docket) -> Status {
+  claim fits(docket, result)
+  claim if result is :faulty(fault) { first_fault(docket) == fault }
+
   if docket.number.printed.is_blank() { return :faulty(:blank_number) }
   date = docket.filed else return :faulty(:no_filing_date)
   year = Year.of(docket.year) else return :faulty(:bad_year)
 
   // One division's "cv" and the other's "CV" have to share a sequence.
-  case_type = CaseType.of(docket.case_type.trim().upper_ascii()) else return :faulty(:no_case_type)
+  case_type = docket.case_type.trim().upper_ascii()
+  if case_type.is_blank() { return :faulty(:no_case_type) }
   :sound(Filing { year, case_type, date })
 }
