@@ -1,9 +1,9 @@
 // Fills in the table from both divisions' dockets.
 
 import ./consolidation { Grouping, group, no_link_leaves }
-import ./dockets { Docket, is_listed }
+import ./dockets { Docket, has_fault, has_no_fault, is_listed, plain_case_type }
 import ./numbers { DivisionCode, NewNumber, OldNumber }
-import ./tables { Entry, Table }
+import ./tables { Entry, Reason, Table }
 
 pub fn assign_numbers(division: DivisionCode, dockets: [Docket]) -> Table {
   claim result.division == division
@@ -39,7 +39,21 @@ pub fn assign_numbers(division: DivisionCode, dockets: [Docket]) -> Table {
         and result.resolve(:former(entry.lead)) == number
         and docket.filed is some(filed)
         and entry.filed.day_number() <= filed.day_number()
-        and if entry.lead == docket.number { entry.filed == filed and number.year == docket.year }
+        and if entry.lead == docket.number {
+          entry.filed == filed
+            and number.year == docket.year
+            and number.case_type == plain_case_type(docket)
+        }
+    }
+  }
+
+  // A number is only reported for a fault that's really there, in its record or in its group.
+  claim every number, reason in result.unplaced { is_true_reason(number, reason, result, dockets) }
+
+  // No new number goes to a case that doesn't exist, or whose record is in doubt.
+  claim every number: OldNumber {
+    if result.resolve(:former(number)) is not none {
+      is_listed(number, dockets) and has_no_fault(number, dockets)
     }
   }
 
@@ -48,6 +62,16 @@ pub fn assign_numbers(division: DivisionCode, dockets: [Docket]) -> Table {
 
 spec fn is_accounted_for(table: Table, number: OldNumber) -> Bool {
   (table.resolve(:former(number)) is not none) != table.unplaced.has(number)
+}
+
+spec fn is_true_reason(number: OldNumber, reason: Reason, table: Table, dockets: [Docket]) -> Bool {
+  match reason {
+    :faulty(fault) => has_fault(number, fault, dockets)
+    :consolidated_with(other) => table.unplaced.get(other) is some(:faulty(_))
+      and every side: Set<OldNumber> {
+        if no_link_leaves(side, dockets) { side.has(other) == side.has(number) }
+      }
+  }
 }
 
 spec fn entry_for(table: Table, number: OldNumber) -> Entry? {
@@ -59,11 +83,13 @@ fn place_all(division: DivisionCode, grouping: Grouping) -> Table {
 
   claim result.division == division
   claim every at in 0..grouping.records.size { is_settled(result, grouping, at) }
+  claim has_only(result, grouping.positions)
 
   var table = Table.empty(division)
   for at, record in grouping.records {
     invariant table.division == division
     invariant every done in 0..at { is_settled(table, grouping, done) }
+    invariant has_only(table, grouping.positions)
     invariant every waiting in grouping.records[at..] {
       table.resolve(:former(waiting.number)) is none and not table.unplaced.has(waiting.number)
     }
@@ -101,8 +127,21 @@ spec fn is_settled(table: Table, grouping: Grouping, at: Size) -> Bool {
       and table.resolve(:former(number)) is some(merged)
       and table.resolve(:former(head.number)) == merged
       and merged.year == filing.year
+      and merged.case_type == filing.case_type
       and table.entry(merged) == Entry { number: merged, lead: head.number, filed: filing.date }
   } else {
-    table.unplaced.has(number) and table.resolve(:former(number)) is none
+    table.resolve(:former(number)) is none
+      and table.unplaced.get(number) is some(reason)
+      and match grouping.records[at].status {
+        :faulty(fault) => reason == :faulty(fault)
+        :sound(_) => reason == :consolidated_with(head.number)
+      }
+  }
+}
+
+spec fn has_only(table: Table, positions: Map<OldNumber, Size>) -> Bool {
+  every number: OldNumber {
+    positions.has(number)
+      or (table.resolve(:former(number)) is none and not table.unplaced.has(number))
   }
 }

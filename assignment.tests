@@ -51,6 +51,35 @@ test "a fault holds back its whole group, and nothing else" {
   ]
 }
 
+test "a docket that's listed twice is one case, with the links of both listings" {
+  table = assign_numbers("CEN", [
+    civil(north("1"), "1999-01-10", [south("1")]),
+    civil(north("1"), "1999-01-10", [south("2")]),
+    civil(south("1"), "1999-02-10"),
+    civil(south("2"), "1999-03-10"),
+  ])
+
+  expect new_text(table, each(north("1"), south("1"), south("2"))) == "CEN-1999-CV-00001"
+}
+
+test "the report explains each kind of fault" {
+  table = assign_numbers("CEN", [
+    civil(north(""), "2019-01-10"),
+    Docket { ..civil(north("1"), "2019-01-10"), year: 19 },
+    Docket { ..civil(north("2"), "2019-01-10"), case_type: "" },
+    civil(north("3"), "2019-01-10"),
+    Docket { ..civil(north("3"), "2019-01-10"), case_type: "CR" },
+  ])
+
+  expect table.rows().is_empty()
+  expect table.report().lines() == [
+    " (North): its number is blank",
+    "1 (North): its year doesn't have four digits",
+    "2 (North): it has no case type",
+    "3 (North): it's listed more than once, with different details",
+  ]
+}
+
 test "a long chain of links collapses under the case at its far end" {
   size = 20_000
   dockets = List.filled_by(size, at => {

@@ -1,7 +1,7 @@
 // Puts cases in filing order, and follows consolidation links to find each one's lead.
 
 import graph
-import ./dockets { Docket, Status, fits, is_listed, screen }
+import ./dockets { Docket, Status, fits, has_no_fault, is_justified, screen }
 import ./numbers { OldNumber }
 
 pub data Record { number: OldNumber, status: Status }
@@ -14,8 +14,9 @@ pub data Grouping { records: List<Record>, positions: Map<OldNumber, Size>, head
 pub fn group(dockets: [Docket]) -> Grouping {
   claim result.is_valid()
   claim every docket in dockets { result.covers(docket) }
+  claim every record in result.records { is_justified(record.number, record.status, dockets) }
   claim every record in result.records {
-    record.status is :faulty(_) or is_listed(record.number, dockets)
+    record.status is :faulty(_) or has_no_fault(record.number, dockets)
   }
 
   claim every side: Set<OldNumber> {

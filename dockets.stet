@@ -39,6 +39,7 @@ pub fn screen(dockets: [Docket]) -> Map<OldNumber, Status> {
   }
 
   claim every number, status in result { is_justified(number, status, dockets) }
+  claim every number, status in result { status is :faulty(_) or has_no_fault(number, dockets) }
 
   var statuses = listed_statuses(dockets)
   for at, docket in dockets {
@@ -78,6 +79,11 @@ pub spec fn has_fault(number: OldNumber, fault: Fault, dockets: [Docket]) -> Boo
     }
     else => any docket in dockets { docket.number == number and first_fault(docket) == fault }
   }
+}
+
+pub spec fn has_no_fault(number: OldNumber, dockets: [Docket]) -> Bool {
+  opaque
+  every fault: Fault { not has_fault(number, fault, dockets) }
 }
 
 spec fn first_fault(docket: Docket) -> Fault? {

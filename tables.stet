@@ -211,7 +211,7 @@ internal fn Table.add_member(edit self, member: OldNumber, lead: OldNumber) {
 
 internal fn Table.add_unplaced(edit self, number: OldNumber, reason: Reason) {
   claim every other: OldNumber {
-    @unplaced.has(other) == (other == number or (old @unplaced).has(other))
+    @unplaced.get(other) == if other == number { some(reason) } else { (old @unplaced).get(other) }
   }
 
   claim every other: OldNumber {
