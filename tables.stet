@@ -132,6 +132,9 @@ pub fn Table.entry(self, number: NewNumber) -> read Entry? {
 
 // Returns the old numbers that resolve to `number` in filing order, so the lead is first.
 pub fn Table.members(self, number: NewNumber) -> List<OldNumber> {
+  claim every former: OldNumber { result.has(former) == (@resolve(:former(former)) == number) }
+  claim result.all_distinct(former => former)
+
   id = @entries.find(number) else return []
   @links.members_of(id).map(member => @cases.at(member))
 }
@@ -141,6 +144,19 @@ pub fn Table.rows(self) -> List<Row> {
   claim every row in result { @resolve(:former(row.former)) == row.merged }
   claim every former: OldNumber {
     @resolve(:former(former)) is none or any row in result { row.former == former }
+  }
+
+  // No old number has two rows, and no new number has two leads or none.
+  claim result.all_distinct(row => row.former)
+  claim every row in result { row.is_lead == (@entry(row.merged)?.lead == row.former) }
+  claim every a in result {
+    every b in result {
+      if a.is_lead and b.is_lead and a.merged == b.merged { a == b }
+    }
+  }
+
+  claim every row in result {
+    any lead in result { lead.is_lead and lead.merged == row.merged }
   }
 
   @cases.by_id.ids().map(id => {

@@ -23,6 +23,17 @@ test "a member resolves to its lead's number, and uses up none of its own" {
   expect numbers.add_lead(north("2"), filing(2019, "CV")).serial == 2
 }
 
+test "a group has one lead among its rows, even with members in the lead's division" {
+  var numbers = Table.empty("CEN")
+  number = numbers.add_lead(north("2"), filing(2019, "CV"))
+  for member in [south("2"), north("1")] { numbers.add_member(member, north("2")) }
+  expect numbers.rows() == [
+    Row { former: north("2"), merged: number, is_lead: true },
+    Row { former: south("2"), merged: number, is_lead: false },
+    Row { former: north("1"), merged: number, is_lead: false },
+  ]
+}
+
 test "a number that was never given out finds nothing" {
   var numbers = Table.empty("CEN")
   given = numbers.add_lead(north("1"), filing(2019, "CV"))
