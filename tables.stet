@@ -90,6 +90,29 @@ pub type Table {
     }
   }
 
+  // No number is both placed and reported.
+  claim every former, _ in @unplaced { @cases.find(former) is none }
+
+  // The index has each old number once, under its own spelling, and nothing else.
+  claim every _, numbers in @by_spelling {
+    numbers.size > 0 and numbers.all_distinct(former => former)
+  }
+  claim every spelling: Text {
+    every former: OldNumber {
+      is_under(@by_spelling, spelling, former)
+        == ((@cases.find(former) is not none or @unplaced.has(former))
+          and plain_spelling(former.printed) == spelling)
+    }
+  }
+
+spec fn is_under(
+  by_spelling: Map<Text, List<OldNumber>>,
+  spelling: Text,
+  former: OldNumber,
+) -> Bool {
+  by_spelling.get(spelling) is some(numbers) and numbers.has(former)
+}
+
 spec fn comes_before(a: NewNumber, b: NewNumber) -> Bool {
   a.year == b.year and a.case_type == b.case_type and a.serial < b.serial
 }
@@ -109,6 +132,13 @@ pub fn Table.resolve(self, number: Number) -> NewNumber? {
 // Finds an old or a new number by its text alone, ignoring capitals and surrounding space. If that
 // could mean more than one case, the caller has to ask which, and then `resolve` it.
 pub fn Table.look_up(self, printed: Str) -> Lookup {
+  claim never panics
+  claim if NewNumber.parse(plain_spelling(printed)) is some(merged) and @entry(merged) is not none {
+    result == :found(merged)
+  } else {
+    @is_right_for_old_numbers(plain_spelling(printed), result)
+  }
+
   spelling = plain_spelling(printed)
   if NewNumber.parse(spelling) is some(merged) and @entry(merged) is not none {
     return :found(merged)
@@ -124,6 +154,36 @@ pub fn Table.look_up(self, printed: Str) -> Lookup {
   } else {
     :ambiguous(candidates)
   }
+}
+
+// Only one answer is right for a spelling, apart from the order of an ambiguous one's list.
+spec fn Table.is_right_for_old_numbers(self, spelling: Text, answer: Lookup) -> Bool {
+  match answer {
+    :found(merged) => @can_only_mean(spelling, merged)
+      and any former: OldNumber { @may_mean(spelling, former) }
+    :ambiguous(candidates) => candidates.size > 1
+      and candidates.all_distinct(former => former)
+      and (every former: OldNumber { candidates.has(former) == @may_mean(spelling, former) })
+      and every merged: NewNumber { not @can_only_mean(spelling, merged) }
+    :unplaced(number, reason) => @unplaced.get(number) == reason
+      and every former: OldNumber { @may_mean(spelling, former) == (former == number) }
+    :unknown => every former: OldNumber { not @may_mean(spelling, former) }
+  }
+}
+
+spec fn Table.may_mean(self, spelling: Text, former: OldNumber) -> Bool {
+  @has(former) and plain_spelling(former.printed) == spelling
+}
+
+spec fn Table.can_only_mean(self, spelling: Text, merged: NewNumber) -> Bool {
+  every former: OldNumber {
+    if @may_mean(spelling, former) { @resolve(:former(former)) == merged }
+  }
+}
+
+// The number was either placed or reported.
+internal spec fn Table.has(self, former: OldNumber) -> Bool {
+  @resolve(:former(former)) is not none or @unplaced.has(former)
 }
 
 pub fn Table.entry(self, number: NewNumber) -> read Entry? {
@@ -183,7 +243,7 @@ internal fn Table.empty(division: DivisionCode) -> Table {
 
 // Gives a case the next number in its year and case type.
 internal fn Table.add_lead(edit self, lead: OldNumber, filing: Filing) -> NewNumber {
-  proved require @resolve(:former(lead)) is none
+  proved require not @has(lead)
   proved require every number: NewNumber {
     if @entry(number) is some(entry) { entry.filed.day_number() <= filing.date.day_number() }
   }
@@ -210,7 +270,7 @@ internal fn Table.add_lead(edit self, lead: OldNumber, filing: Filing) -> NewNum
 
 // Has a case resolve to the number that its lead was given.
 internal fn Table.add_member(edit self, member: OldNumber, lead: OldNumber) {
-  proved require @resolve(:former(member)) is none and @resolve(:former(lead)) is not none
+  proved require not @has(member) and @resolve(:former(lead)) is not none
 
   claim @resolve(:former(member)) == (old self).resolve(:former(lead))
   claim every number: NewNumber { @entry(number) == (old self).entry(number) }
@@ -226,6 +286,8 @@ internal fn Table.add_member(edit self, member: OldNumber, lead: OldNumber) {
 }
 
 internal fn Table.add_unplaced(edit self, number: OldNumber, reason: Reason) {
+  proved require not @has(number)
+
   claim every other: OldNumber {
     @unplaced.get(other) == if other == number { some(reason) } else { (old @unplaced).get(other) }
   }

@@ -70,6 +70,20 @@ test "text that both divisions printed is found if they're consolidated" {
   expect numbers.look_up("7") == :found(number)
 }
 
+test "text is ambiguous if only the last of three numbers is another case" {
+  var numbers = Table.empty("CEN")
+  _ = numbers.add_lead(north("CV-7"), filing(2019, "CV"))
+  numbers.add_member(south("CV-7"), north("CV-7"))
+  _ = numbers.add_lead(south("cv-7"), filing(2019, "CV"))
+  expect numbers.look_up("CV-7") == :ambiguous([north("CV-7"), south("CV-7"), south("cv-7")])
+}
+
+test "text is ambiguous if neither of its cases was placed" {
+  var numbers = Table.empty("CEN")
+  for number in [north("7"), south("7")] { numbers.add_unplaced(number, :faulty(:bad_year)) }
+  expect numbers.look_up("7") == :ambiguous([north("7"), south("7")])
+}
+
 test "looking up an unplaced number gives the reason" {
   var numbers = Table.empty("CEN")
   numbers.add_unplaced(north("7"), :faulty(:bad_year))
