@@ -77,6 +77,26 @@ pub fn prepare(merger: Merger) -> Table fails PrepareError uses Records {
       and Records.read_dockets(merger.second) returned :found(_)
   }
 
+  // The table is built from all that the service gave, so the claims of `assign_numbers` hold of
+  // it.
+  claim Records.read_dockets.calls.size <= 2
+  claim if succeeds {
+    any Records.read_dockets(a) returned :found(first) {
+      any Records.read_dockets(b) returned :found(second) {
+        a == merger.first
+          and b == merger.second
+          and identical(result, assign_numbers(merger.merged, first + second))
+      }
+    }
+  }
+
+  // Nothing else is refused, so a bad record goes to the report.
+  claim succeeds
+    == (merger.first != merger.second
+      and every Records.read_dockets(division) returned answer {
+        answer is :found(listed) and is_usable(listed, division, merger.merged)
+      })
+
   if merger.first == merger.second { fail :same_division }
   both = read_division(merger.first) + read_division(merger.second)
   if both.first_where(docket => looks_new(docket.number, merger.merged)) is some(docket) {
@@ -84,6 +104,12 @@ pub fn prepare(merger: Merger) -> Table fails PrepareError uses Records {
   }
 
   assign_numbers(merger.merged, both)
+}
+
+spec fn is_usable(listed: [Docket], division: Str, code: DivisionCode) -> Bool {
+  every docket in listed {
+    docket.number.division == division and not looks_new(docket.number, code)
+  }
 }
 
 // Writes the table to the records service, under the merged division's code.

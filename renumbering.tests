@@ -20,6 +20,24 @@ test "both divisions' dockets go into the table" {
   expect table.resolve(:former(north("2")))?.text() == "CEN-2019-CV-00002"
 }
 
+test "a long docket is read to its end" {
+  size = 3_000
+  for division in ["North", "South"] {
+    Records.load(
+      List.filled_by(size, at => civil(OldNumber { division, printed: "{at}" }, "2019-02-01"))
+    )
+  }
+
+  table = prepare(merger())
+  expect table.rows().size == 2 * size
+  expect table.resolve(:former(south("{size - 1}")))?.serial == 2 * size
+}
+
+test "the second listing of a docket counts, right after the first" {
+  Records.load(sample_dockets() + [civil(south("1"), "2019-01-01", [north("2")])])
+  expect prepare(merger()).resolve(:former(north("2")))?.text() == "CEN-2019-CV-00001"
+}
+
 test "a division may be empty, but it has to exist" {
   Records.load([civil(north("1"), "2019-02-01")])
   expect prepare(merger()) fails :unknown_division("South")
@@ -41,10 +59,15 @@ test "a read that goes wrong gives no table" {
 test "an answer with another division's docket is refused" {
   Records.read_dockets.answer_next(:found([civil(south("1"), "2019-01-01")]))
   expect prepare(merger()) fails :not_read("North", "the service's answer included 1 (South)")
+
+  Records.read_dockets.answer_next(:found([]))
+  Records.read_dockets.answer_next(:found(sample_dockets().reversed()))
+  expect prepare(merger()) fails :not_read("South", "the service's answer included 2 (North)")
 }
 
 test "the merged code can't make an old number look like a new one" {
-  clash = north(each("CEN-2019-CV-00001", "cen-2019-cv-1 "))
+  printed = each("CEN-2019-CV-00001", "cen-2019-cv-1 ")
+  clash = each(north(printed), south(printed))
   Records.load(sample_dockets() + [civil(clash, "2019-04-01")])
   expect prepare(merger()) fails :code_in_use(number) and number == clash
   expect prepare(Merger { ..merger(), merged: "MID" }).unplaced.is_empty()
