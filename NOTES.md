@@ -21,6 +21,6 @@
 - A case type is trimmed and put in ASCII capitals, so `cv` and `CV` share a sequence.
 - A docket has a fault if its number or case type is blank, it has no filing date, or its year doesn't have four digits.
 - A docket may be listed more than once, and all of its links count. If the year, case type or filing date differ, that's a fault.
-- The merged division's code is capitals and digits. It's refused if a docket's old number would read as a new number with that code.
+- The merged division's code is capitals and digits. It's refused if an old number, whether listed or only linked to, would read as a new number with that code.
 - A serial is padded to five digits, and may have more.
 - If the service's answer for one division has a docket of another, the read fails.

@@ -67,7 +67,8 @@ spec fn is_accounted_for(table: Table, number: OldNumber) -> Bool {
 spec fn is_true_reason(number: OldNumber, reason: Reason, table: Table, dockets: [Docket]) -> Bool {
   match reason {
     :faulty(fault) => has_fault(number, fault, dockets)
-    :consolidated_with(other) => table.unplaced.get(other) is some(:faulty(_))
+    :consolidated_with(other) => is_listed(number, dockets)
+      and table.unplaced.get(other) is some(:faulty(_))
       and every side: Set<OldNumber> {
         if no_link_leaves(side, dockets) { side.has(other) == side.has(number) }
       }

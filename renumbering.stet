@@ -97,19 +97,35 @@ pub fn prepare(merger: Merger) -> Table fails PrepareError uses Records {
         answer is :found(listed) and is_usable(listed, division, merger.merged)
       })
 
-  if merger.first == merger.second { fail :same_division }
-  both = read_division(merger.first) + read_division(merger.second)
-  if both.first_where(docket => looks_new(docket.number, merger.merged)) is some(docket) {
-    fail :code_in_use(docket.number)
+  // The text on an old filing never leads to some other case.
+  claim if succeeds {
+    every former: OldNumber {
+      if result.has(former) and result.look_up(former.printed) is :found(merged) {
+        result.resolve(:former(former)) == merged
+      }
+    }
   }
 
+  if merger.first == merger.second { fail :same_division }
+  both = read_division(merger.first) + read_division(merger.second)
+  if first_that_looks_new(both, merger.merged) is some(number) { fail :code_in_use(number) }
   assign_numbers(merger.merged, both)
 }
 
 spec fn is_usable(listed: [Docket], division: Str, code: DivisionCode) -> Bool {
   every docket in listed {
-    docket.number.division == division and not looks_new(docket.number, code)
+    docket.number.division == division and is_clear_of(code, docket)
   }
+}
+
+spec fn is_clear_of(code: DivisionCode, docket: Docket) -> Bool {
+  not reads_as_new(docket.number, code)
+    and every link in docket.consolidated_with { not reads_as_new(link, code) }
+}
+
+spec fn reads_as_new(number: OldNumber, code: DivisionCode) -> Bool {
+  NewNumber.parse(numbers.plain_spelling(number.printed)) is some(merged)
+    and merged.division == code
 }
 
 // Writes the table to the records service, under the merged division's code.
@@ -148,6 +164,20 @@ fn read_division(division: Str) -> List<Docket> fails PrepareError {
 }
 
 // If an old number could be taken for a new one, a filing that has it could lead to the wrong case.
+// A number that's only linked to counts, since it goes in the report and can be looked up.
+fn first_that_looks_new(listed: [Docket], code: DivisionCode) -> OldNumber? {
+  claim (result is none) == every docket in listed { is_clear_of(code, docket) }
+
+  for docket in listed {
+    if looks_new(docket.number, code) { return docket.number }
+    if docket.consolidated_with.first_where(link => looks_new(link, code)) is some(link) {
+      return link
+    }
+  }
+
+  none
+}
+
 fn looks_new(number: OldNumber, code: DivisionCode) -> Bool {
   NewNumber.parse(numbers.plain_spelling(number.printed))?.division == code
 }

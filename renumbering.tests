@@ -73,6 +73,14 @@ test "the merged code can't make an old number look like a new one" {
   expect prepare(Merger { ..merger(), merged: "MID" }).unplaced.is_empty()
 }
 
+test "nor can it make a number that's only linked to look like a new one" {
+  clash = south("CEN-2019-CV-00001")
+  Records.load(sample_dockets() + [civil(north("3"), "2019-04-01", [south("9"), clash])])
+  expect prepare(merger()) fails :code_in_use(number) and number == clash
+  expect prepare(Merger { ..merger(), merged: "MID" }).look_up(clash.printed)
+    == :unplaced(clash, :faulty(:not_listed))
+}
+
 test "publishing writes a row for each placed number, and preparing writes nothing" {
   Records.load(sample_dockets() + [Docket { ..civil(south("2"), "2019-01-01"), filed: none }])
   table = prepare(merger())
