@@ -134,7 +134,9 @@ pub fn publish(table: Table) fails PublishError uses Records {
     division == table.division and rows == table.rows()
   }
 
+  claim Records.write_table.calls.size == 1
   claim succeeds == (Records.write_table returned :saved)
+  claim (fails :has_other_table) == (Records.write_table returned :has_other_table)
 
   match Records.write_table(table.division, table.rows()) {
     :saved => {}

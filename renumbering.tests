@@ -129,3 +129,44 @@ test "when two clerks publish at once, only the one whose table is saved is told
     if confirmed[at] { expect Records.saved_rows("CEN") == table.rows() }
   }
 }
+
+test "when two clerks publish at once and nothing fails, one of them succeeds" {
+  Records.load(sample_dockets())
+  earlier = prepare(merger())
+
+  // This table has as many rows as the other, but one more of them is consolidated.
+  Records.load([civil(north("2"), "2019-03-01", [north("1")])])
+  versions: List<Table> = [earlier, prepare(merger())]
+  confirmed = simulate(only: [], () => tasks.map(versions, table => try_to_publish(table)))
+  expect confirmed.count(is_saved => is_saved) == 1
+  for at, table in versions {
+    expect confirmed[at] == (Records.saved_rows("CEN") == table.rows())
+  }
+}
+
+test "the stand-in keeps each code's table apart, and a division's dockets if it's added again" {
+  Records.load(sample_dockets())
+  Records.add_division("North")
+  expect prepare(merger()).rows().size == 3
+
+  codes: List<DivisionCode> = ["CEN", "MID"]
+  for merged in codes {
+    expect Records.saved_rows(merged) is none
+    table = prepare(Merger { ..merger(), merged })
+    publish(table)
+    expect Records.saved_rows(merged) == table.rows()
+  }
+}
+
+test "a failure says which division or number it's about, and why" {
+  expect "{PrepareError.same_division}" == "a division can't merge with itself"
+  expect "{PrepareError.unknown_division("East")}"
+    == "the records service has no division called East"
+  expect "{PrepareError.not_read("North", "down")}" == "couldn't read the dockets of North: down"
+  expect "{PrepareError.code_in_use(north("7"))}"
+    == "7 (North) looks like a new number, so choose another division code"
+  expect "{PublishError.has_other_table}"
+    == "the records service already has a different table for this division"
+  expect "{PublishError.not_confirmed("down")}"
+    == "the records service didn't confirm that it saved the table: down"
+}
