@@ -1,5 +1,5 @@
 import time
-import ./numbers { OldNumber }
+import ./numbers { OldNumber, Year }
 import ./samples { civil, north, south }
 
 fn new_text(table: Table, number: OldNumber) -> Text? { table.resolve(:former(number))?.text() }
@@ -174,5 +174,29 @@ test "the table matches a plain model, whatever order the dockets come in" (
         expect table.members(merged).has(number)
       }
     }
+  }
+}
+
+test "rows and members are in the model's filing order" (sketches: List<Sketch>) {
+  dockets = dockets_from(sketches)
+  placed = dockets.filter(docket => model_lead(dockets, docket.number) is not none)
+  in_order = placed.sorted_by(model_order).map(docket => docket.number)
+  table = assign_numbers("CEN", dockets)
+  expect table.rows().map(row => row.former) == in_order
+  for row in table.rows() {
+    members = model_group(dockets, row.former)
+    expect table.members(row.merged) == in_order.filter(number => members.has(number))
+  }
+}
+
+test "a new number can be looked up as it's printed, whatever its case type" (
+  year: Year,
+  case_type: Text,
+) {
+  table = assign_numbers("CEN", [Docket { ..civil(north("1"), "2019-01-10"), year, case_type }])
+  if table.resolve(:former(north("1"))) is some(number) {
+    expect table.look_up(number.text()) == :found(number)
+  } else {
+    expect case_type.is_blank()
   }
 }

@@ -16,6 +16,11 @@ test "records go by filing date, then by division, then by number" {
   expect numbers == [south("CV-2"), north("CV-9"), north("CV-10"), south("CV-1")]
 }
 
+test "numbers of one length that were filed together go by their text, not as they're listed" {
+  grouping = group(["CV-2", "CV-3", "CV-1"].map(printed => civil(north(printed), "2019-03-01")))
+  expect grouping.records.map(record => record.number.printed) == ["CV-1", "CV-2", "CV-3"]
+}
+
 test "links are followed in both directions, and across divisions" {
   grouping = group([
     civil(north("1"), "2019-03-03", [south("1")]),

@@ -35,6 +35,11 @@ test "other text isn't a new number" {
   expect NewNumber.parse(text) is none
 }
 
+test "a plain spelling changes only ASCII's small letters and surrounding space" {
+  expect plain_spelling("\t 07-cv 7/b. \n") == "07-CV 7/B."
+  expect plain_spelling("é-7") == "é-7"
+}
+
 test "a printed number reads back" (year: Year, case_type: CaseType, serial: Serial) {
   number = NewNumber { division: "D2", year, case_type, serial }
   expect NewNumber.parse("{number}") == number
