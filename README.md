@@ -46,18 +46,28 @@ test "an old number leads to the new one" with renumbering {
 ```
 
 ## What's proved
-For any list of dockets that a table is built from:
-- Every number that's listed or linked to either resolves to one new number or is in `unplaced`, and never both.
+`prepare` writes nothing, and builds its table from every docket in the service's two answers. It fails only if the two divisions are the same, a read goes wrong, an answer has another division's docket, or an old number looks like a new one. In each of those cases it does fail. For any table that it returns:
+- Every number that's listed or linked to either resolves to one new number or is in `unplaced`, and never both. The table has no other old numbers.
+- A number is in `unplaced` only if it has the fault that's given, or is in a group with the faulty number that's named. So if the dockets have no fault, every old number resolves. A number with a fault never does, and that includes one whose listings differ in year, case type or filing date.
 - A new number that the table gives out resolves to itself.
-- Consolidated cases resolve alike, and cases with no chain of links between them never share a number. The lead is a listed member of its group, and no member was filed before it.
+- Consolidated cases resolve alike, and cases with no chain of links between them never share a number. The lead is a listed member of its group, and no member was filed before it. The group's number has the lead's year and case type.
 - The serials in each year and case type run from 1 in order of filing date, with no gap or repeat.
-- Printing a new number and parsing the text gives the same number.
+- `look_up` never answers the text of an old number with some other case. Unless the text is one of the table's new numbers, it weighs every old number with that spelling, and says `:found` exactly when there are some and they all resolve to one new number.
+- `members` lists just the old numbers that resolve to a new one, each once.
 
-`prepare` writes nothing, and succeeds only if the service answered for both divisions. `publish` sends rows that agree with `resolve` and leave out no placed number, and succeeds only if the service said that it saved them.
+`publish` makes one write, with one row for each placed number. The rows agree with `resolve`, and just the lead of each group has `is_lead`. It succeeds exactly when the service says that it saved them.
+
+Printing a new number and parsing the text gives the same number.
+
+## Where the proofs stop
+- They start at your provider's answers and end at the rows that it's handed. It has to return a division's whole docket, save what it says it saved, and keep a published table from being replaced.
+- They cover the calls that return. `resolve` and `look_up` are also proved not to panic. Elsewhere, some indexes, sums and lookups are checked at run time, and would panic rather than give a wrong table.
+- They assume the claims of Stet's own libraries, and that memory doesn't run out.
 
 ## What's only tested
-- That a number goes unplaced only when its group has a fault, that a group gets its lead's case type, and how ties are broken. These are compared with a plain model, on generated dockets.
-- That `prepare` builds the table from all that it read, and refuses a code that makes an old number look new.
-- The reasons in the report, `look_up`, `members`, a row's `is_lead` and the stand-in service.
-
-Keeping a published table from being replaced is the job of the service, or of your provider.
+- How a tie in filing date is broken, and the order of `rows` and `members`. These are compared with a plain model, on generated dockets.
+- Which texts count as one spelling, and which read as a new number other than in its printed form. The proofs about `look_up` and `prepare` take both as the code has them.
+- That `look_up` finds a new number by its printed text.
+- The wording of the report and of failures, and which reason `prepare` gives when it fails.
+- The stand-in service, including two clerks who publish at once.
+- That an importer can't make or change a table by hand (test/misuse.sh), and that half a million dockets come out right (test/large.sh).
