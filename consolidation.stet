@@ -53,6 +53,7 @@ fn linked_sets(
         if no_link_leaves(side, dockets) { stays_within(sets, records, side) }
       }
 
+      // Joining two sets never undoes the links of an earlier docket.
       invariant every done in dockets[..at] {
         joins(sets, positions, done.number, done.consolidated_with)
       }

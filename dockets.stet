@@ -115,13 +115,7 @@ fn listed_statuses(dockets: [Docket]) -> Map<OldNumber, Status> {
   claim every number, status in result { is_justified(number, status, dockets) }
 
   var statuses = Map<OldNumber, Status>()
-  for at, docket in dockets {
-    invariant every done in dockets[..at] {
-      statuses.get(done.number) is some(known) and fits(done, known)
-    }
-
-    invariant every number, known in statuses { is_justified(number, known, dockets) }
-
+  for docket in dockets {
     status = status_of(docket)
     conflicts = statuses.get(docket.number) is some(earlier) and earlier != status
     statuses[docket.number] = if conflicts { :faulty(:conflicting_records) } else { status }

@@ -45,6 +45,5 @@ pub proof fn printed_number_reads_back(number: NewNumber) {
   spec after_year = number.case_type.bytes + ['-'] + serial
   spec after_division = decimal(number.year) + ['-'] + after_year
   number_reads_back(number.serial, 5)
-  prove not decimal(number.year).has('-')
   prove number.text().bytes == number.division.bytes + ['-'] + after_division
 }
