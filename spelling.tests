@@ -1,5 +1,6 @@
 // Text that reads the same on paper means the same, however the records service stored it.
 
+import unicode
 import ./renumbering { Docket, Merger, OldNumber, Records, Table }
 import ./samples { civil, north, south }
 
@@ -47,6 +48,100 @@ test "a number or a case type that shows nothing is reported" {
   table = table_of([
     civil(north("\u{ad}"), "2019-01-10"),
     Docket { ..civil(south("1"), "2019-01-10"), case_type: "\u{ad}" },
+  ])
+
+  expect table.unplaced.values() == [:faulty(:blank_number), :faulty(:no_case_type)]
+}
+
+// Each glyph, with ways to store it.
+table Glyph | shown: Str | small: Str | in_parts: Str {
+  c         | "C"        | "c"        | "C"
+  e         | "E"        | "e"        | "E"
+  e_acute   | "É"        | "é"        | "e\u{301}"
+  n_tilde   | "Ñ"        | "ñ"        | "N\u{303}"
+  de        | "Д"        | "д"        | "Д"
+  zero      | "0"        | "0"        | "0"
+  seven     | "7"        | "7"        | "7"
+  hyphen    | "-"        | "-"        | "-"
+  slash     | "/"        | "/"        | "/"
+}
+
+type Form = shown | small | in_parts
+
+// One of the characters that Unicode gives some property.
+data Pick { range: u8, offset: u16 }
+
+// A glyph, and what's stored before it.
+data Stroke { spaces: [Pick?; 2], hidden: Pick?, glyph: Glyph, form: Form }
+
+data Writing { strokes: List<Stroke>, last_space: Pick?, last_hidden: Pick? }
+  where not strokes.is_empty()
+
+fn picked(property: Str, choice: Pick?) -> Text {
+  pick = choice else return ""
+  ranges = unicode.property_ranges(property) else panic("it's one of Unicode's properties")
+  at = 2 * (Int(pick.range) % (ranges.size / 2))
+  "{Char(u32(ranges[at] + Int(pick.offset) % (ranges[at + 1] - ranges[at] + 1)))}"
+}
+
+fn unseen(spaces: [Pick?], hidden: Pick?) -> Text {
+  spaces.map(space => picked("White_Space", space)).join("")
+    + picked("Default_Ignorable_Code_Point", hidden)
+}
+
+fn stored(writing: Writing) -> Text {
+  var text = ""
+  for stroke in writing.strokes {
+    text.add(unseen(stroke.spaces, stroke.hidden))
+    text.add(match stroke.form {
+      :shown => stroke.glyph.shown
+      :small => stroke.glyph.small
+      :in_parts => stroke.glyph.in_parts
+    })
+  }
+
+  text + unseen([writing.last_space], writing.last_hidden)
+}
+
+// What a clerk would type after reading it.
+fn typed(writing: Writing) -> Text {
+  var text = ""
+  for at, stroke in writing.strokes {
+    if at > 0 and stroke.spaces.any(space => space is not none) { text.add(" ") }
+    text.add(stroke.glyph.shown)
+  }
+
+  text
+}
+
+test "a case type is numbered as it reads" (writing: Writing) {
+  case_type = typed(writing)
+  table = two_case_types(case_type, stored(writing))
+  expect new_texts(table) == ["CEN-2019-{case_type}-00001", "CEN-2019-{case_type}-00002"]
+}
+
+test "two numbers are ambiguous just if they read the same" (a: Writing, other: Writing?) {
+  b = other else a
+  numbers: List<OldNumber> = [north(typed(a)), south(stored(b))]
+  table = table_of(numbers.map(number => civil(number, "2019-01-10")))
+  answer = table.look_up(each(typed(b), stored(b)))
+  if typed(a) == typed(b) {
+    expect answer == :ambiguous(numbers)
+  } else {
+    expect answer is :found(merged) and table.resolve(:former(numbers[1])) == merged
+  }
+}
+
+test "an old number that reads as a new one is refused" (case_type: Writing, end: Pick?) {
+  clash = south("cen-2019-{stored(case_type)}-1{unseen([end], end)}")
+  expect table_of([civil(clash, "2019-01-10")]) fails :code_in_use(number) and number == clash
+}
+
+test "text with no glyph is blank" (spaces: [Pick?; 2], hidden: Pick?) {
+  blank = unseen(spaces, hidden)
+  table = table_of([
+    civil(north(blank), "2019-01-10"),
+    Docket { ..civil(south("1"), "2019-01-10"), case_type: blank },
   ])
 
   expect table.unplaced.values() == [:faulty(:blank_number), :faulty(:no_case_type)]
