@@ -18,9 +18,9 @@
 - Only a lead uses up a new number, which is in the lead's year and case type.
 - A case's year is the one on its docket, even if it was filed in another.
 - Cases filed on the same day go by division name, and then by number, shorter ones first. That also picks a lead in a tie.
-- A link counts in both directions and through other cases. It has to spell the division and the number exactly as the docket does, and so does a call of `resolve`. `look_up` ignores ASCII capitals and surrounding space.
-- A case type is trimmed of ASCII space and put in ASCII capitals, so `cv` and `CV` share a sequence.
-- A docket has a fault if its number or case type is blank, it has no filing date, or its year doesn't have four digits. Any kind of space is blank, including a no-break space.
+- A link counts in both directions and through other cases. It has to spell the division and the number exactly as the docket does, and so does a call of `resolve`.
+- Case types, and the text that `look_up` weighs, are compared as they read. Capitals, invisible characters, the kind or amount of space, and how an accented letter is stored make no difference. So `cv` and `CV` share a sequence, which is printed in capitals.
+- A docket has a fault if its number or case type is blank, it has no filing date, or its year doesn't have four digits. Text is blank if it has only space and invisible characters.
 - A docket may be listed more than once, and all of its links count. If the year, case type or filing date differ, that's a fault.
 - The merged division's code is capitals and digits. It's refused if an old number, whether listed or only linked to, would read as a new number with that code.
 - A serial is padded to five digits, and may have more.

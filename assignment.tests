@@ -1,4 +1,5 @@
 import time
+import unicode
 import ./numbers { OldNumber, Year }
 import ./samples { civil, north, south }
 
@@ -197,6 +198,8 @@ test "a new number can be looked up as it's printed, whatever its case type" (
   if table.resolve(:former(north("1"))) is some(number) {
     expect table.look_up(number.text()) == :found(number)
   } else {
-    expect case_type.is_blank()
+    expect case_type.chars.all(c => {
+      c.is_space() or unicode.is_default_ignorable(c) or unicode.category(c) == :control
+    })
   }
 }

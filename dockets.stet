@@ -1,7 +1,7 @@
 // Dockets as the records service lists them, and the screening that says which can be numbered.
 
 import time
-import ./numbers { CaseType, OldNumber, Year }
+import ./numbers { CaseType, OldNumber, Year, plain_spelling }
 
 // One case as its division recorded it. Nothing is checked yet, so that a bad record reaches the
 // report. A link needs to be on only one of its two dockets, and may cross divisions.
@@ -87,17 +87,17 @@ pub spec fn has_no_fault(number: OldNumber, dockets: [Docket]) -> Bool {
 }
 
 spec fn first_fault(docket: Docket) -> Fault? {
-  if docket.number.printed.is_blank() { return :blank_number }
+  if plain_spelling(docket.number.printed).is_empty() { return :blank_number }
   if docket.filed is none { return :no_filing_date }
   if docket.year < 1000 or docket.year > 9999 { return :bad_year }
-  if plain_case_type(docket).is_blank() { :no_case_type } else { none }
+  if plain_case_type(docket).is_empty() { :no_case_type } else { none }
 }
 
 spec fn differ(a: Docket, b: Docket) -> Bool {
   a.year != b.year or a.filed != b.filed or plain_case_type(a) != plain_case_type(b)
 }
 
-pub spec fn plain_case_type(docket: Docket) -> Text { docket.case_type.trim().upper_ascii() }
+pub spec fn plain_case_type(docket: Docket) -> Text { plain_spelling(docket.case_type) }
 
 pub spec fn is_linked_to(number: OldNumber, dockets: [Docket]) -> Bool {
   any docket in dockets { docket.consolidated_with.has(number) }
@@ -140,12 +140,11 @@ fn status_of(docket: Docket) -> Status {
   claim fits(docket, result)
   claim if result is :faulty(fault) { first_fault(docket) == fault }
 
-  if docket.number.printed.is_blank() { return :faulty(:blank_number) }
+  if plain_spelling(docket.number.printed).is_empty() { return :faulty(:blank_number) }
   date = docket.filed else return :faulty(:no_filing_date)
   year = Year.of(docket.year) else return :faulty(:bad_year)
 
   // One division's "cv" and the other's "CV" have to share a sequence.
-  case_type = docket.case_type.trim().upper_ascii()
-  if case_type.is_blank() { return :faulty(:no_case_type) }
+  case_type = CaseType.of(plain_spelling(docket.case_type)) else return :faulty(:no_case_type)
   :sound(Filing { year, case_type, date })
 }

@@ -1,5 +1,7 @@
 // Docket numbers from before and after the merger, and how a new one is printed and read.
 
+import unicode
+
 // Both divisions may have printed the same text, so an old number includes its division.
 pub data OldNumber { division: Text, printed: Text }
 
@@ -35,8 +37,22 @@ pub fn NewNumber.parse(text: Str) -> NewNumber? {
   }
 }
 
-// Numbers that differ only in capitals or surrounding space look the same to someone who types one.
-pub fn plain_spelling(printed: Str) -> Text { printed.trim().upper_ascii() }
+// Texts that read the same have one plain spelling. It's in capitals, with nothing invisible, and
+// with space only between words. Compare numbers and case types by this alone.
+pub fn plain_spelling(text: Str) -> Text {
+  claim if every byte in text.bytes { byte is '!'..='~' } { result == text.upper_ascii() }
+
+  // Nearly all text is like this, and needs none of Unicode's tables.
+  if text.bytes.all(byte => byte is '!'..='~') { return text.upper_ascii() }
+
+  visible = unicode.split_where(text, is_invisible).join("")
+  unicode.nfc(unicode.upper(unicode.words(visible).join(" ")))
+}
+
+// A tab or a line break is a control character too, but it separates words.
+fn is_invisible(c: Char) -> Bool {
+  unicode.is_default_ignorable(c) or (unicode.category(c) == :control and not c.is_space())
+}
 
 pub proof fn printed_number_reads_back(number: NewNumber) {
   claim NewNumber.parse(number.text()) == number

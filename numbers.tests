@@ -35,9 +35,15 @@ test "other text isn't a new number" {
   expect NewNumber.parse(text) is none
 }
 
-test "a plain spelling changes only ASCII's small letters and surrounding space" {
+test "a plain spelling is in capitals, and keeps accents, punctuation and the space between words" {
   expect plain_spelling("\t 07-cv 7/b. \n") == "07-CV 7/B."
-  expect plain_spelling("é-7") == "é-7"
+  expect plain_spelling("é-7") == "É-7"
+}
+
+// `look_up` relies on this to find a new number, whose case type is already plain.
+test "a plain spelling is its own plain spelling" (text: Text) {
+  plain = plain_spelling(text)
+  expect plain_spelling(plain) == plain
 }
 
 test "a printed number reads back" (year: Year, case_type: CaseType, serial: Serial) {

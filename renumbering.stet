@@ -109,7 +109,14 @@ pub fn prepare(merger: Merger) -> Table fails PrepareError uses Records {
   if merger.first == merger.second { fail :same_division }
   both = read_division(merger.first) + read_division(merger.second)
   if first_that_looks_new(both, merger.merged) is some(number) { fail :code_in_use(number) }
-  assign_numbers(merger.merged, both)
+  table = assign_numbers(merger.merged, both)
+
+  // So `look_up` never takes an old number for a new one.
+  prove every former: OldNumber {
+    if table.has(former) { not reads_as_new(former, merger.merged) }
+  }
+
+  table
 }
 
 spec fn is_usable(listed: [Docket], division: Str, code: DivisionCode) -> Bool {

@@ -129,8 +129,9 @@ pub fn Table.resolve(self, number: Number) -> NewNumber? {
   @entries.at(id).number
 }
 
-// Finds an old or a new number by its text alone, ignoring capitals and surrounding space. If that
-// could mean more than one case, the caller has to ask which, and then `resolve` it.
+// Finds an old or a new number by its text alone, ignoring capitals, extra space and invisible
+// characters. If that could mean more than one case, the caller has to ask which, and then
+// `resolve` it.
 pub fn Table.look_up(self, printed: Str) -> Lookup {
   claim never panics
   claim if NewNumber.parse(plain_spelling(printed)) is some(merged) and @entry(merged) is not none {
