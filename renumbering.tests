@@ -56,6 +56,29 @@ test "a read that goes wrong gives no table" {
   expect prepare(merger()) fails :not_read("South", _)
 }
 
+// This provider is careless: if a wait is interrupted, it answers with the dockets that it has.
+type PagedRecords { pages: Int, page_time: Duration }
+
+PagedRecords is Records {
+  fn read_dockets(self, division: Str) -> Records.read_dockets {
+    var listed = List<Docket>()
+    for page in 0..@pages {
+      if tasks.sleep(@page_time) is not :woke { break }
+      listed.push(civil(OldNumber { division, printed: "{page}" }, "2019-02-01"))
+    }
+
+    :found(listed)
+  }
+
+  fn write_table(self, _division: Str, _rows: [Row]) -> Records.write_table { :saved }
+}
+
+test "a read that the caller's deadline cuts short gives no table" {
+  with Records = PagedRecords { pages: 5, page_time: 100ms } {
+    expect tasks.limit_waits(750ms, () => prepare(merger())) fails :not_read("South", _)
+  }
+}
+
 test "an answer with another division's docket is refused" {
   Records.read_dockets.answer_next(:found([civil(south("1"), "2019-01-01")]))
   expect prepare(merger()) fails :not_read("North", "the service's answer included 1 (South)")
