@@ -79,6 +79,31 @@ test "a read that the caller's deadline cuts short gives no table" {
   }
 }
 
+type Stop = deadline | cancel
+
+fn rows_prepared() -> Int? {
+  table = prepare(merger()) catch :not_read(_, _) { return none }
+  table.rows().size
+}
+
+// Each page takes a second, and the stop comes halfway through one.
+test "however and whenever prepare is stopped, a table has every case" (
+  pages: u8,
+  seconds: u16,
+  stop: Stop,
+) {
+  wait = 1s * Int(seconds) + 500ms
+  with Records = PagedRecords { pages, page_time: 1s } {
+    rows = match stop {
+      :deadline => tasks.limit_waits(wait, () => rows_prepared())
+      :cancel => tasks.race(() => rows_prepared(), () => tasks.sleep(wait)).0
+    }
+
+    cases = 2 * Int(pages)
+    expect rows == if seconds >= cases { some(cases) } else { none }
+  }
+}
+
 test "an answer with another division's docket is refused" {
   Records.read_dockets.answer_next(:found([civil(south("1"), "2019-01-01")]))
   expect prepare(merger()) fails :not_read("North", "the service's answer included 1 (South)")
