@@ -27,8 +27,9 @@ pub type Reason = tables.Reason
 // a verb such as `dials` here: every program would then have to add this package as `trusted`.
 pub port Records {
   // Returns all of a division's dockets. A provider that only gets some of them has to fail.
-  read_dockets(division: Str) within forever
-    -> found(List<Docket>) | unknown_division | failed(Text)
+  // The limit is only a backstop. Without one, an answer that came after a deadline or a cancel
+  // wouldn't be marked :cut_short, and part of a docket could pass for all of it.
+  read_dockets(division: Str) within 24h -> found(List<Docket>) | unknown_division | failed(Text)
 
   // Saves all of the rows or none. Writing the same rows again has to answer :saved, so that a
   // retry is safe. A different table has to be refused, since the saved numbers may be in print.
@@ -166,6 +167,7 @@ fn read_division(division: Str) -> List<Docket> fails PrepareError {
     }
     :unknown_division => fail :unknown_division(division)
     :failed(why) => fail :not_read(division, why)
+    :cut_short(_) => fail :not_read(division, "it was cut short")
     :timed_out => fail :not_read(division, "it timed out")
     :canceled => fail :not_read(division, "it was canceled")
     :malformed => fail :not_read(division, "the service's answer was malformed")
