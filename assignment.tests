@@ -81,6 +81,15 @@ test "the report explains each kind of fault" {
   ]
 }
 
+test "a line break in a number doesn't make the report name another case" {
+  table = assign_numbers("CEN", [
+    Docket { ..civil(north("1\n2"), "2019-01-10"), filed: none },
+    civil(north("2"), "2019-01-10"),
+  ])
+
+  expect table.report().lines() == ["1<U+000A>2 (North): it has no filing date"]
+}
+
 test "a long chain of links collapses under the case at its far end" {
   size = 20_000
   dockets = List.filled_by(size, at => {
