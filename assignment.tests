@@ -90,6 +90,21 @@ test "a line break in a number doesn't make the report name another case" {
   expect table.report().lines() == ["1<U+000A>2 (North): it has no filing date"]
 }
 
+test "the report has one printable line for each unplaced number, whatever its text" (
+  links: List<OldNumber>,
+) {
+  table = assign_numbers("CEN", [civil(north("1"), "2019-01-10", links)])
+  lines = table.report().lines()
+  expect lines.size == table.unplaced.size
+  for at, number in table.unplaced.keys() {
+    expect not lines[at].chars.any(c => c.is_unsafe_to_print())
+    expect lines[at] == "{number}: {table.unplaced[number]}"
+
+    name = "{number.printed} ({number.division})"
+    expect lines[at].starts_with(name) or name.chars.any(c => c.is_unsafe_to_print())
+  }
+}
+
 test "a long chain of links collapses under the case at its far end" {
   size = 20_000
   dockets = List.filled_by(size, at => {
