@@ -23,6 +23,7 @@
 - A docket has a fault if its number or case type is blank, it has no filing date, or its year doesn't have four digits. Text is blank if it has only space and invisible characters.
 - A docket may be listed more than once, and all of its links count. If the year, case type or filing date differ, that's a fault.
 - The merged division's code is capitals and digits. It's refused if an old number, whether listed or only linked to, would read as a new number with that code.
+- Where an old number is printed, a line break or another control character in it is shown by its code, as in `<U+000A>`. The rows have it as it was stored.
 - A serial is padded to five digits, and may have more.
 - A read fails if a deadline or a cancel interrupts it, whatever the provider then answers. The provider sets its own time limits, but a read of one division is given up after 24 hours.
 - If the service's answer for one division has a docket of another, the read fails.

@@ -68,6 +68,7 @@ Printing a new number and parsing the text gives the same number.
 - How a tie in filing date is broken, and the order of `rows` and `members`. These are compared with a plain model, on generated dockets.
 - Which texts count as one spelling or as blank, and which read as a new number other than in its printed form. The proofs about case types, faults, `look_up` and `prepare` take these as the code has them. It's only proved that text made of ASCII letters, digits and punctuation is just put in capitals.
 - That `look_up` finds a new number by its printed text.
+- That `report` has one line for each number in `unplaced`.
 - The wording of the report and of failures, and which reason `prepare` gives when it fails.
 - The stand-in service, including two clerks who publish at once.
 - That an importer can't make or change a table by hand (test/misuse.sh), and that half a million dockets come out right (test/large.sh).

@@ -94,8 +94,9 @@ test "the report has one printable line for each unplaced number, whatever its t
   links: List<OldNumber>,
 ) {
   table = assign_numbers("CEN", [civil(north("1"), "2019-01-10", links)])
-  lines = table.report().lines()
-  expect lines.size == table.unplaced.size
+  report = table.report()
+  lines = report.split('\n').list()  // `lines` would drop a leading byte order mark.
+  expect lines.size == table.unplaced.size + 1 and lines.last() == ""
   for at, number in table.unplaced.keys() {
     expect not lines[at].chars.any(c => c.is_unsafe_to_print())
     expect lines[at] == "{number}: {table.unplaced[number]}"

@@ -6,7 +6,21 @@ import unicode
 pub data OldNumber { division: Text, printed: Text }
 
 pub OldNumber is Shown {
-  fn text(self) -> Text { "{@printed} ({@division})" }
+  fn text(self) -> Text { printable("{@printed} ({@division})") }
+}
+
+// A line break or a terminal's escape in one number could make a report seem to name another.
+fn printable(text: Str) -> Text {
+  var shown = ""
+  for c in text.chars {
+    if c.is_unsafe_to_print() {
+      shown.add("<U+{Int(c).hex(4).upper_ascii()}>")
+    } else {
+      shown.push_char(c)
+    }
+  }
+
+  shown
 }
 
 // The merged division's code, such as CEN, which begins each new number.
