@@ -2,8 +2,12 @@
 
 ## Open questions
 - **Should one bad record hold back its whole group?** For now it does. A member with no filing date, or one that's on neither docket, might be the earliest filed, so the lead can't be known. That includes a link to a third division.
-- **How is a number placed after the table is written?** Placing it by filing date would shift numbers that may already be printed. For now a service that holds a different table refuses the new one, so clerks should clear the report first.
+- **How is a number placed after the table is written?** Placing it by filing date would shift numbers that may already be printed. For now a service that holds a different table refuses the new one, so clerks should clear the report first. `publish` doesn't make them: it saves a table with unplaced numbers, which then never get a new one. Nor does a case that's filed after `prepare` read its division. It could refuse such a table, or later cases could go at the end of their sequence.
 - **What if both divisions printed the same number?** For now an old number is a division and a number together. Text that could mean two cases is called ambiguous, and neither is picked.
+- **Are `CV-7` and `cv-7` in one division the same case?** For now they aren't. If both are listed, each gets a new number and neither is reported. If a link says `cv-7`, the case with the link is held back, but `CV-7` is numbered without it. They could be taken as one case, or all be reported.
+- **Do different characters that look alike count as the same?** For now they don't, so a non-breaking hyphen isn't `-`, and a Cyrillic С isn't C. A case type with one has its own sequence, and looking up the usual text misses an old number with one, and may find the other division's case. They could be mapped, or be reported as faults.
+- **Should a mistyped link stop the whole merger?** For now it does if it reads as a new number, until the link or the merged code is changed. It could be reported, with its text called ambiguous.
+- **Is any filing date believable?** For now it is, so a placeholder such as 0001-01-01 makes its case the lead and first in its sequence. Dates far from the docket's year could be reported.
 
 ## Rules that must always hold
 1. No old number is lost. It resolves to exactly one new number, or it's in the report with the reason, and never both. It's only reported for a fault in its own record or in its group.
