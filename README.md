@@ -27,6 +27,11 @@ pub fn merge_divisions() -> Table {
 | `table.unplaced`, `table.report()` | The numbers that couldn't be placed, with reasons, as a Map or as text. |
 | `number.text()`, `NewNumber.parse(text)` | Print and read a new number. |
 
+### Limits
+- A link has to spell the division and the number exactly as the docket does. A link to `cv-7` doesn't reach `CV-7`, which is numbered without it.
+- Different characters that look alike still differ. A non-breaking hyphen isn't `-`, and a Cyrillic С isn't C. A case type with one has its own sequence, and looking up the usual text misses an old number with one, and may find the other division's case.
+- Any filing date is believed, so your provider has to pass a placeholder such as 0001-01-01 as no date. Otherwise that case becomes a lead, and comes first in its sequence.
+
 ## Testing your own program
 A test that says `with renumbering` gets an empty stand-in service. `Records.load` gives it dockets, `Records.add_division` adds a division with none, and `Records.saved_rows` shows what was written.
 
@@ -57,6 +62,8 @@ test "an old number leads to the new one" with renumbering {
 
 `publish` makes one write, with one row for each placed number. The rows agree with `resolve`, and just the lead of each group has `is_lead`. It succeeds exactly when the service says that it saved them.
 
+Spaces around a case type are ignored, and a number or a case type of only spaces is blank, which is a fault. That covers ASCII's spaces, tabs and line breaks.
+
 Printing a new number and parsing the text gives the same number.
 
 ## Where the proofs stop
@@ -66,7 +73,7 @@ Printing a new number and parsing the text gives the same number.
 
 ## What's only tested
 - How a tie in filing date is broken, and the order of `rows` and `members`. These are compared with a plain model, on generated dockets.
-- Which texts count as one spelling or as blank, and which read as a new number other than in its printed form. The proofs about case types, faults, `look_up` and `prepare` take these as the code has them. It's only proved that text made of ASCII letters, digits and punctuation is just put in capitals.
+- Which other texts count as one spelling or as blank, and which read as a new number other than in its printed form. The proofs about case types, faults, `look_up` and `prepare` take these as the code has them. Apart from the spaces above, it's only proved that text made of ASCII letters, digits and punctuation is just put in capitals.
 - That `look_up` finds a new number by its printed text.
 - That `report` has one line for each number in `unplaced`.
 - The wording of the report and of failures, and which reason `prepare` gives when it fails.

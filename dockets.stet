@@ -1,7 +1,7 @@
 // Dockets as the records service lists them, and the screening that says which can be numbered.
 
 import time
-import ./numbers { CaseType, OldNumber, Year, plain_spelling }
+import ./numbers { CaseType, OldNumber, Year, is_all_spaces, plain_spelling }
 
 // One case as its division recorded it. Nothing is checked yet, so that a bad record reaches the
 // report. A link needs to be on only one of its two dockets, and may cross divisions.
@@ -147,4 +147,25 @@ fn status_of(docket: Docket) -> Status {
   // One division's "cv" and the other's "CV" have to share a sequence.
   case_type = CaseType.of(plain_spelling(docket.case_type)) else return :faulty(:no_case_type)
   :sound(Filing { year, case_type, date })
+}
+
+pub proof fn spaces_around_a_case_type_are_ignored(
+  docket: Docket,
+  padded: Text,
+  before: [u8],
+  after: [u8],
+) {
+  require is_all_spaces(before), is_all_spaces(after)
+  require padded.bytes == before + docket.case_type.bytes + after
+
+  claim status_of(Docket { ..docket, case_type: padded }) == status_of(docket)
+
+  numbers.spaces_around_are_ignored(docket.case_type, padded, before, after)
+}
+
+pub proof fn only_spaces_is_blank(docket: Docket) {
+  claim if is_all_spaces(docket.number.printed) { status_of(docket) == :faulty(:blank_number) }
+  claim if is_all_spaces(docket.case_type) {
+    plain_case_type(docket).is_empty() and status_of(docket) is :faulty(_)
+  }
 }

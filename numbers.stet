@@ -54,8 +54,17 @@ pub fn NewNumber.parse(text: Str) -> NewNumber? {
 // Texts that read the same have one plain spelling. It's in capitals, with nothing invisible, and
 // with space only between words. Compare numbers and case types by this alone.
 pub fn plain_spelling(text: Str) -> Text {
-  claim if every byte in text.bytes { byte is '!'..='~' } { result == text.upper_ascii() }
+  claim if every byte in text.trim().bytes { byte is '!'..='~' } {
+    result == text.trim().upper_ascii()
+  }
 
+  claim if is_all_spaces(text) { result.is_empty() }
+
+  // Unicode's rules would trim it too, but a proof can't follow those.
+  spelling_of_trimmed(text.trim())
+}
+
+fn spelling_of_trimmed(text: Str) -> Text {
   // Nearly all text is like this, and needs none of Unicode's tables.
   if text.bytes.all(byte => byte is '!'..='~') { return text.upper_ascii() }
 
@@ -66,6 +75,17 @@ pub fn plain_spelling(text: Str) -> Text {
 // A tab or a line break is a control character too, but it separates words.
 fn is_invisible(c: Char) -> Bool {
   unicode.is_default_ignorable(c) or (unicode.category(c) == :control and not c.is_space())
+}
+
+// Tabs and line breaks count as spaces.
+pub spec fn is_all_spaces(text: [u8]) -> Bool {
+  every byte in text { byte.is_space() }
+}
+
+pub proof fn spaces_around_are_ignored(text: Str, padded: Str, before: [u8], after: [u8]) {
+  require is_all_spaces(before), is_all_spaces(after), padded.bytes == before + text.bytes + after
+
+  claim plain_spelling(padded) == plain_spelling(text)
 }
 
 pub proof fn printed_number_reads_back(number: NewNumber) {
