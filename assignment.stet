@@ -3,10 +3,11 @@
 import ./consolidation { Grouping, group, no_link_leaves }
 import ./dockets { Docket, has_fault, has_no_fault, is_listed, plain_case_type }
 import ./numbers { DivisionCode, NewNumber, OldNumber }
-import ./tables { Entry, Reason, Table }
+import ./tables { Case, Entry, Reason, Table }
 
 pub fn assign_numbers(division: DivisionCode, dockets: [Docket]) -> Table {
-  claim result.division == division
+  claim result.division == division and result.edition == 1
+  claim result.serials_go_by_filing_date()
 
   // No number is lost, whether it's listed or only linked to.
   claim every docket in dockets {
@@ -82,13 +83,15 @@ spec fn entry_for(table: Table, number: OldNumber) -> Entry? {
 fn place_all(division: DivisionCode, grouping: Grouping) -> Table {
   proved require grouping.is_valid()
 
-  claim result.division == division
+  claim result.division == division and result.edition == 1
+  claim result.serials_go_by_filing_date()
   claim every at in 0..grouping.records.size { is_settled(result, grouping, at) }
   claim has_only(result, grouping.positions)
 
   var table = Table.empty(division)
   for at, record in grouping.records {
-    invariant table.division == division
+    invariant table.division == division and table.edition == 1
+    invariant table.serials_go_by_filing_date()
     invariant every done in 0..at { is_settled(table, grouping, done) }
     invariant has_only(table, grouping.positions)
     invariant every waiting in grouping.records[at..] {
@@ -106,12 +109,18 @@ fn place_all(division: DivisionCode, grouping: Grouping) -> Table {
 
     head = grouping.records[grouping.heads[at]]
     match (record.status, head.status) {
-      (:faulty(fault), _) => table.add_unplaced(record.number, :faulty(fault))
-      (:sound(_), :faulty(_)) => table.add_unplaced(record.number, :consolidated_with(head.number))
-      (:sound(filing), :sound(_)) => if grouping.heads[at] == at {
-        _ = table.add_lead(record.number, filing)
-      } else {
-        table.add_member(record.number, head.number)
+      (:faulty(fault), _) => table.add_unplaced(record.number, :faulty(fault), none)
+      (:sound(filing), :faulty(_)) => {
+        table.add_unplaced(record.number, :consolidated_with(head.number), filing.date)
+      }
+      (:sound(filing), :sound(_)) => {
+        case = Case { number: record.number, filed: filing.date, edition: 1 }
+        if grouping.heads[at] == at {
+          _ = table.add_lead(case, filing.year, filing.case_type)
+        } else {
+          merged = table.resolve(:former(head.number)) else panic("a lead is placed first")
+          table.add_member(case, merged)
+        }
       }
     }
   }

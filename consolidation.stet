@@ -1,8 +1,9 @@
 // Puts cases in filing order, and follows consolidation links to find each one's lead.
 
 import graph
+import time
 import ./dockets { Docket, Status, fits, has_no_fault, is_justified, screen }
-import ./numbers { OldNumber }
+import ./numbers { OldNumber, filing_order }
 
 pub data Record { number: OldNumber, status: Status }
 
@@ -86,8 +87,6 @@ spec fn joins(
   }
 }
 
-// A tie goes by division and then by number, so the order that the service lists them in doesn't
-// matter. The size comes before the text so that CV-9 is ahead of CV-10.
 fn in_filing_order(statuses: Map<OldNumber, Status>) -> List<Record> {
   claim is_in_filing_order(result)
   claim result.all_distinct(record => record.number)
@@ -95,16 +94,13 @@ fn in_filing_order(statuses: Map<OldNumber, Status>) -> List<Record> {
   claim every record in result { statuses.get(record.number) == record.status }
 
   var records = statuses.map((number, status) => Record { number, status })
-  records.sort_by(record => {
-    number = record.number
-    (record.rank(), number.division[..], number.printed.size, number.printed[..])
-  })
-
+  records.sort_by(record => filing_order(record.number, record.filed()))
   records
 }
 
-fn Record.rank(self) -> Int {
-  if @status is :sound(filing) { filing.date.day_number() } else { Int.min_value() }
+// A record with a fault has no date that can be trusted.
+pub fn Record.filed(self) -> time.Date? {
+  if @status is :sound(filing) { filing.date } else { none }
 }
 
 fn positions_of(records: [Record]) -> Map<OldNumber, Size> {

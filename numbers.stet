@@ -1,5 +1,6 @@
 // Docket numbers from before and after the merger, and how a new one is printed and read.
 
+import time
 import unicode
 
 // Both divisions may have printed the same text, so an old number includes its division.
@@ -21,6 +22,14 @@ fn printable(text: Str) -> Text {
   }
 
   shown
+}
+
+// Returns a key that sorts cases by filing date, with the undated first. A tie goes by division and
+// then by number, so the order that the service lists them in doesn't matter. The size comes before
+// the text so that CV-9 is ahead of CV-10.
+pub fn filing_order(number: OldNumber, filed: time.Date?) -> (Int, Str, Size, Str) {
+  day = if filed is some(date) { date.day_number() } else { Int.min_value() }
+  (day, number.division[..], number.printed.size, number.printed[..])
 }
 
 // The merged division's code, such as CEN, which begins each new number.

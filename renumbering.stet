@@ -19,6 +19,7 @@ pub type Fault = dockets.Fault
 pub type Table = tables.Table
 pub type Number = tables.Number
 pub type Entry = tables.Entry
+pub type Edition = tables.Edition
 pub type Row = tables.Row
 pub type Lookup = tables.Lookup
 pub type Reason = tables.Reason

@@ -2,8 +2,10 @@
 
 import idmap { Groups, Id, NamedIdMap }
 import time
-import ./dockets { Fault, Filing }
-import ./numbers { CaseType, DivisionCode, NewNumber, OldNumber, Year, plain_spelling }
+import ./dockets { Fault }
+import ./numbers {
+  CaseType, DivisionCode, NewNumber, OldNumber, Year, filing_order, plain_spelling,
+}
 
 // A docket number from before the merger, or from after it.
 pub type Number = former(OldNumber) | merged(NewNumber)
@@ -11,8 +13,21 @@ pub type Number = former(OldNumber) | merged(NewNumber)
 // One case on the merged docket, which may stand for a whole consolidated group.
 pub data Entry { number: NewNumber, lead: OldNumber, filed: time.Date }
 
-// One line of the table, as it's written to the records service.
-pub data Row { former: OldNumber, merged: NewNumber, is_lead: Bool }
+// The first edition is 1, and each supplement is one more than the edition that it was made from.
+pub type Edition = Int where it >= 1
+
+// An old number that was placed, with its filing date at the time and the edition that placed it.
+pub data Case { number: OldNumber, filed: time.Date, edition: Edition }
+
+// One line of the table, as it's written to the records service. Only `is_lead` can differ in a
+// later edition.
+pub data Row {
+  former: OldNumber,
+  merged: NewNumber,
+  is_lead: Bool,
+  filed: time.Date,
+  edition: Edition,
+}
 
 // Why an old number has no new one. It has a fault itself, or it's consolidated with a number that
 // does, which leaves its group's lead in doubt.
@@ -36,25 +51,27 @@ pub type Lookup =
 
 pub type Table {
   pub readonly division: DivisionCode,
+  pub readonly edition: Edition = 1,
   pub readonly unplaced: Map<OldNumber, Reason> = Map(),
+  unplaced_dates: Map<OldNumber, time.Date> = Map(),
   entries: NamedIdMap<NewNumber, Entry> = NamedIdMap.new(),
-  cases: NamedIdMap<OldNumber, OldNumber> = NamedIdMap.new(),
-  links: Groups<Entry, OldNumber> = Groups.new(),
+  cases: NamedIdMap<OldNumber, Case> = NamedIdMap.new(),
+  links: Groups<Entry, Case> = Groups.new(),
   last_serials: Map<(Year, CaseType), Size> = Map(),
   by_spelling: Map<Text, List<OldNumber>> = Map(),
 }
   // Every stored link leads to an entry, and every old number has one.
   claim @links.joins(@entries.by_id, @cases.by_id)
-  claim every id: Id<OldNumber> {
+  claim every id: Id<Case> {
     if @cases.has(id) { @links.owner_of(id) is not none }
   }
 
   // An old number is stored under its own name.
-  claim every id: Id<OldNumber> {
-    if @cases.get(id) is some(former) { @cases.find(former) == id }
+  claim every id: Id<Case> {
+    if @cases.get(id) is some(case) { @cases.find(case.number) == id }
   }
   claim every former: OldNumber {
-    if @cases.find(former) is some(id) { @cases.at(id) == former }
+    if @cases.find(former) is some(id) { @cases.at(id).number == former }
   }
 
   // An entry is found by its own number and by no other, so no number is repeated.
@@ -68,7 +85,16 @@ pub type Table {
   // No entry uses up a serial without a case: its own lead resolves to it.
   claim every id: Id<Entry> {
     if @entries.get(id) is some(entry) {
-      @cases.find(entry.lead) is some(lead) and @links.owner_of(lead) == id
+      @cases.find(entry.lead) is some(lead)
+        and @links.owner_of(lead) == id
+        and @cases.at(lead).filed == entry.filed
+    }
+  }
+
+  // No case was filed before its lead.
+  claim every id: Id<Case> {
+    if @cases.get(id) is some(case) and @links.owner_of(id) is some(owner) {
+      @entries.at(owner).filed.day_number() <= case.filed.day_number()
     }
   }
 
@@ -77,17 +103,6 @@ pub type Table {
     (@entries.find(number) is not none)
       == (number.division == @division
         and number.serial <= (@last_serials.get((number.year, number.case_type)) else 0))
-  }
-
-  // Within a year and case type, a lower serial was filed no later.
-  claim every a: Id<Entry> {
-    every b: Id<Entry> {
-      if @entries.get(a) is some(first)
-          and @entries.get(b) is some(second)
-          and comes_before(first.number, second.number) {
-        first.filed.day_number() <= second.filed.day_number()
-      }
-    }
   }
 
   // No number is both placed and reported.
@@ -115,6 +130,17 @@ spec fn is_under(
 
 spec fn comes_before(a: NewNumber, b: NewNumber) -> Bool {
   a.year == b.year and a.case_type == b.case_type and a.serial < b.serial
+}
+
+// Within a year and case type, a lower serial was filed no later. A supplement needn't keep this.
+internal spec fn Table.serials_go_by_filing_date(self) -> Bool {
+  every a: NewNumber {
+    every b: NewNumber {
+      if @entry(a) is some(first) and @entry(b) is some(second) and comes_before(a, b) {
+        first.filed.day_number() <= second.filed.day_number()
+      }
+    }
+  }
 }
 
 // Returns the number that a case goes by now, or none if the table doesn't have it.
@@ -153,8 +179,12 @@ pub fn Table.look_up(self, printed: Str) -> Lookup {
   } else if candidates.size == 1 {
     :unplaced(first, @unplaced[first])
   } else {
-    :ambiguous(candidates)
+    :ambiguous(candidates.sorted_by(former => filing_order(former, @filing_date(former))))
   }
+}
+
+fn Table.filing_date(self, former: OldNumber) -> time.Date? {
+  if @case(former) is some(case) { case.filed } else { try @unplaced_dates.get(former) }
 }
 
 // Only one answer is right for a spelling, apart from the order of an ambiguous one's list.
@@ -191,13 +221,20 @@ pub fn Table.entry(self, number: NewNumber) -> read Entry? {
   @entries.get(try @entries.find(number))
 }
 
-// Returns the old numbers that resolve to `number` in filing order, so the lead is first.
+internal fn Table.case(self, former: OldNumber) -> read Case? {
+  @cases.get(try @cases.find(former))
+}
+
+// Returns the old numbers that resolve to `number`: the lead, and then the rest in filing order.
 pub fn Table.members(self, number: NewNumber) -> List<OldNumber> {
   claim every former: OldNumber { result.has(former) == (@resolve(:former(former)) == number) }
   claim result.all_distinct(former => former)
 
   id = @entries.find(number) else return []
-  @links.members_of(id).map(member => @cases.at(member))
+  lead = @entries.at(id).lead
+  var members = @links.members_of(id).map(member => @cases.at(member))
+  members.sort_by(case => (case.number != lead, filing_order(case.number, case.filed)))
+  members.map(case => case.number)
 }
 
 // Returns a row for each old number that was placed, in filing order.
@@ -220,11 +257,25 @@ pub fn Table.rows(self) -> List<Row> {
     any lead in result { lead.is_lead and lead.merged == row.merged }
   }
 
-  @cases.by_id.ids().map(id => {
-    former = @cases.at(id)
+  var rows = @cases.by_id.ids().map(id => {
+    Case { number: former, filed, edition } = @cases.at(id)
     entry = @entries.at(@links.owner_of(id) else panic("every case has an entry"))
-    Row { former, merged: entry.number, is_lead: entry.lead == former }
+    Row { former, merged: entry.number, is_lead: entry.lead == former, filed, edition }
   })
+
+  rows.sort_by(row => filing_order(row.former, row.filed))
+  rows
+}
+
+// Returns the old numbers that this edition placed, in filing order, so that notices can be sent.
+pub fn Table.newly_placed(self) -> List<OldNumber> {
+  claim every former: OldNumber { result.has(former) == (@case(former)?.edition == @edition) }
+  claim result.all_distinct(former => former)
+
+  var placed = @cases.by_id.ids().map(id => @cases.at(id))
+  placed.retain(case => case.edition == @edition)
+  placed.sort_by(case => filing_order(case.number, case.filed))
+  placed.map(case => case.number)
 }
 
 // Returns a line for each number that couldn't be placed, with the reason.
@@ -235,7 +286,7 @@ pub fn Table.report(self) -> Text {
 }
 
 internal fn Table.empty(division: DivisionCode) -> Table {
-  claim result.division == division and result.unplaced.is_empty()
+  claim result.division == division and result.edition == 1 and result.unplaced.is_empty()
   claim every former: OldNumber { result.resolve(:former(former)) is none }
   claim every number: NewNumber { result.entry(number) is none }
 
@@ -243,63 +294,72 @@ internal fn Table.empty(division: DivisionCode) -> Table {
 }
 
 // Gives a case the next number in its year and case type.
-internal fn Table.add_lead(edit self, lead: OldNumber, filing: Filing) -> NewNumber {
-  proved require not @has(lead)
-  proved require every number: NewNumber {
-    if @entry(number) is some(entry) { entry.filed.day_number() <= filing.date.day_number() }
-  }
+internal fn Table.add_lead(edit self, lead: Case, year: Year, case_type: CaseType) -> NewNumber {
+  proved require not @has(lead.number)
 
-  claim result.year == filing.year and result.case_type == filing.case_type
+  claim result.year == year and result.case_type == case_type
   claim (old self).entry(result) is none
-  claim @entry(result) == Entry { number: result, lead, filed: filing.date }
-  claim @resolve(:former(lead)) == result
+  claim @entry(result) == Entry { number: result, lead: lead.number, filed: lead.filed }
+  claim @resolve(:former(lead.number)) == result and @case(lead.number) == lead
   claim every other: NewNumber { other == result or @entry(other) == (old self).entry(other) }
-  claim every other: OldNumber {
-    other == lead or @resolve(:former(other)) == (old self).resolve(:former(other))
-  }
+  claim every other: OldNumber { other == lead.number or @places_alike(old self, other) }
 
-  serial = (@last_serials.get((filing.year, filing.case_type)) else 0) + 1
-  @last_serials[(filing.year, filing.case_type)] = serial
-  number = NewNumber { division: @division, year: filing.year, case_type: filing.case_type, serial }
-  entry =
-    @entries.add(number, Entry { number, lead, filed: filing.date }) else panic("the serial is new")
-  case = @cases.add(lead, lead) else panic("a case is only placed once")
+  serial = (@last_serials.get((year, case_type)) else 0) + 1
+  @last_serials[(year, case_type)] = serial
+  number = NewNumber { division: @division, year, case_type, serial }
+  entry = @entries.add(number, Entry { number, lead: lead.number, filed: lead.filed })
+    else panic("the serial is new")
+  case = @cases.add(lead.number, lead) else panic("a case is only placed once")
   @links.put(entry, case)
-  add_spelling(edit @by_spelling, lead)
+  add_spelling(edit @by_spelling, lead.number)
   number
 }
 
-// Has a case resolve to the number that its lead was given.
-internal fn Table.add_member(edit self, member: OldNumber, lead: OldNumber) {
-  proved require not @has(member) and @resolve(:former(lead)) is not none
+// Has a case resolve to a number that's been given out. It becomes the lead if it was filed on an
+// earlier day than the lead was.
+internal fn Table.add_member(edit self, member: Case, number: NewNumber) {
+  proved require not @has(member.number) and @entry(number) is not none
 
-  claim @resolve(:former(member)) == (old self).resolve(:former(lead))
-  claim every number: NewNumber { @entry(number) == (old self).entry(number) }
-  claim every other: OldNumber {
-    other == member or @resolve(:former(other)) == (old self).resolve(:former(other))
-  }
+  claim @resolve(:former(member.number)) == number and @case(member.number) == member
+  claim (old self).entry(number) is some(was)
+    and @entry(number)
+      == if member.filed.day_number() < was.filed.day_number() {
+        Entry { number, lead: member.number, filed: member.filed }
+      } else {
+        was
+      }
 
-  lead_case = @cases.find(lead) else panic("a lead is placed before its members")
-  entry = @links.owner_of(lead_case) else panic("every case has an entry")
-  case = @cases.add(member, member) else panic("a case is only placed once")
+  claim every other: NewNumber { other == number or @entry(other) == (old self).entry(other) }
+  claim every other: OldNumber { other == member.number or @places_alike(old self, other) }
+
+  entry = @entries.find(number) else panic("a lead is placed before its members")
+  case = @cases.add(member.number, member) else panic("a case is only placed once")
   @links.put(entry, case)
-  add_spelling(edit @by_spelling, member)
+  add_spelling(edit @by_spelling, member.number)
+  if member.filed.day_number() < @entries.at(entry).filed.day_number() {
+    @entries.at(entry) = Entry { number, lead: member.number, filed: member.filed }
+  }
 }
 
-internal fn Table.add_unplaced(edit self, number: OldNumber, reason: Reason) {
+// The number has the same new number and details in both tables, or neither has placed it.
+internal spec fn Table.places_alike(self, other: Table, former: OldNumber) -> Bool {
+  @resolve(:former(former)) == other.resolve(:former(former))
+    and @case(former) == other.case(former)
+}
+
+// `filed` only gives the number its turn among those that are spelled alike.
+internal fn Table.add_unplaced(edit self, number: OldNumber, reason: Reason, filed: time.Date?) {
   proved require not @has(number)
 
   claim every other: OldNumber {
     @unplaced.get(other) == if other == number { some(reason) } else { (old @unplaced).get(other) }
   }
 
-  claim every other: OldNumber {
-    @resolve(:former(other)) == (old self).resolve(:former(other))
-  }
-
+  claim every other: OldNumber { @places_alike(old self, other) }
   claim every other: NewNumber { @entry(other) == (old self).entry(other) }
 
   @unplaced[number] = reason
+  if filed is some(date) { @unplaced_dates[number] = date }
   add_spelling(edit @by_spelling, number)
 }
 
@@ -319,10 +379,12 @@ pub proof fn serials_have_no_gap(numbers: Table, number: NewNumber, lower: NewNu
   claim numbers.entry(lower) is some(entry) and numbers.resolve(:former(entry.lead)) == lower
 }
 
-pub proof fn serials_go_by_filing_date(numbers: Table, a: NewNumber, b: NewNumber) {
-  claim if numbers.entry(a) is some(first)
-      and numbers.entry(b) is some(second)
-      and comes_before(a, b) {
-    first.filed.day_number() <= second.filed.day_number()
+pub proof fn lead_is_earliest(numbers: Table, former: OldNumber) {
+  claim if numbers.resolve(:former(former)) is some(merged) {
+    numbers.entry(merged) is some(entry)
+      and numbers.resolve(:former(entry.lead)) == merged
+      and numbers.case(entry.lead)?.filed == entry.filed
+      and numbers.case(former) is some(case)
+      and entry.filed.day_number() <= case.filed.day_number()
   }
 }

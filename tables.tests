@@ -1,42 +1,56 @@
 import ./samples { date, north, south }
 
-fn filing(year: Year, case_type: CaseType) -> Filing {
-  Filing { year, case_type, date: date("2019-03-01") }
+fn case(number: OldNumber, filed: Str = "2019-03-01") -> Case {
+  Case { number, filed: date(filed), edition: 1 }
 }
 
 test "each year and case type counts from 1" {
   var numbers = Table.empty("CEN")
-  expect "{numbers.add_lead(north("1"), filing(2019, "CV"))}" == "CEN-2019-CV-00001"
-  expect "{numbers.add_lead(north("2"), filing(2019, "CR"))}" == "CEN-2019-CR-00001"
-  expect "{numbers.add_lead(north("3"), filing(2020, "CV"))}" == "CEN-2020-CV-00001"
-  expect "{numbers.add_lead(south("1"), filing(2019, "CV"))}" == "CEN-2019-CV-00002"
+  expect "{numbers.add_lead(case(north("1")), 2019, "CV")}" == "CEN-2019-CV-00001"
+  expect "{numbers.add_lead(case(north("2")), 2019, "CR")}" == "CEN-2019-CR-00001"
+  expect "{numbers.add_lead(case(north("3")), 2020, "CV")}" == "CEN-2020-CV-00001"
+  expect "{numbers.add_lead(case(south("1")), 2019, "CV")}" == "CEN-2019-CV-00002"
 }
 
 test "a member resolves to its lead's number, and uses up none of its own" {
   var numbers = Table.empty("CEN")
-  number = numbers.add_lead(north("1"), filing(2019, "CV"))
-  numbers.add_member(south("1"), north("1"))
+  number = numbers.add_lead(case(north("1")), 2019, "CV")
+  numbers.add_member(case(south("1")), number)
   expect numbers.resolve(each(Number.former(north("1")), :former(south("1")), :merged(number)))
     == number
   expect numbers.entry(number)?.lead == north("1")
   expect numbers.members(number) == [north("1"), south("1")]
-  expect numbers.add_lead(north("2"), filing(2019, "CV")).serial == 2
+  expect numbers.add_lead(case(north("2")), 2019, "CV").serial == 2
 }
 
 test "a group has one lead among its rows, even with members in the lead's division" {
   var numbers = Table.empty("CEN")
-  number = numbers.add_lead(north("2"), filing(2019, "CV"))
-  for member in [south("2"), north("1")] { numbers.add_member(member, north("2")) }
+  number = numbers.add_lead(case(north("2")), 2019, "CV")
+  for member in [south("2"), north("1")] { numbers.add_member(case(member), number) }
+  filed = date("2019-03-01")
   expect numbers.rows() == [
-    Row { former: north("2"), merged: number, is_lead: true },
-    Row { former: south("2"), merged: number, is_lead: false },
-    Row { former: north("1"), merged: number, is_lead: false },
+    Row { former: north("1"), merged: number, is_lead: false, filed, edition: 1 },
+    Row { former: north("2"), merged: number, is_lead: true, filed, edition: 1 },
+    Row { former: south("2"), merged: number, is_lead: false, filed, edition: 1 },
   ]
+
+  expect numbers.members(number) == [north("2"), north("1"), south("2")]
+}
+
+test "a member that was filed on an earlier day becomes the lead" {
+  var numbers = Table.empty("CEN")
+  number = numbers.add_lead(case(north("1"), "2019-03-05"), 2019, "CV")
+  numbers.add_member(case(north("2"), "2019-03-09"), number)
+  numbers.add_member(case(south("1"), "2019-03-04"), number)
+  numbers.add_member(case(south("2"), "2019-03-06"), number)
+  expect numbers.entry(number) == Entry { number, lead: south("1"), filed: date("2019-03-04") }
+  expect numbers.members(number) == [south("1"), north("1"), south("2"), north("2")]
+  expect numbers.newly_placed() == numbers.members(number)
 }
 
 test "a number that was never given out finds nothing" {
   var numbers = Table.empty("CEN")
-  given = numbers.add_lead(north("1"), filing(2019, "CV"))
+  given = numbers.add_lead(case(north("1")), 2019, "CV")
   other = each(NewNumber { ..given, serial: 2 }, NewNumber { ..given, division: "EAST" })
   expect numbers.resolve(:merged(other)) is none and numbers.members(other).is_empty()
   expect numbers.resolve(:former(south("1"))) is none
@@ -44,7 +58,7 @@ test "a number that was never given out finds nothing" {
 
 test "an old or a new number is found as someone would type it" {
   var numbers = Table.empty("CEN")
-  number = numbers.add_lead(north("19-CV-7"), filing(2019, "CV"))
+  number = numbers.add_lead(case(north("19-CV-7")), 2019, "CV")
   typed = each("19-CV-7", " 19-cv-7 ", "CEN-2019-CV-00001", "cen-2019-cv-1")
   expect numbers.look_up(typed) == :found(number)
   expect numbers.look_up(each("", "19-CV-8", "CEN-2019-CV-00002")) == :unknown
@@ -52,12 +66,12 @@ test "an old or a new number is found as someone would type it" {
 
 test "text that both divisions printed is ambiguous, even if one case is unplaced" {
   var numbers = Table.empty("CEN")
-  _ = numbers.add_lead(north("19-CV-7"), filing(2019, "CV"))
+  _ = numbers.add_lead(case(north("19-CV-7")), 2019, "CV")
   other = south(each("19-CV-7", "19-cv-7"))
   if each(true, false) {
-    _ = numbers.add_lead(other, filing(2019, "CV"))
+    _ = numbers.add_lead(case(other), 2019, "CV")
   } else {
-    numbers.add_unplaced(other, :faulty(:no_filing_date))
+    numbers.add_unplaced(other, :consolidated_with(south("9")), date("2019-03-01"))
   }
 
   expect numbers.look_up("19-CV-7") == :ambiguous([north("19-CV-7"), other])
@@ -65,27 +79,36 @@ test "text that both divisions printed is ambiguous, even if one case is unplace
 
 test "text that both divisions printed is found if they're consolidated" {
   var numbers = Table.empty("CEN")
-  number = numbers.add_lead(north("7"), filing(2019, "CV"))
-  numbers.add_member(south("7"), north("7"))
+  number = numbers.add_lead(case(north("7")), 2019, "CV")
+  numbers.add_member(case(south("7")), number)
   expect numbers.look_up("7") == :found(number)
 }
 
 test "text is ambiguous if only the last of three numbers is another case" {
   var numbers = Table.empty("CEN")
-  _ = numbers.add_lead(north("CV-7"), filing(2019, "CV"))
-  numbers.add_member(south("CV-7"), north("CV-7"))
-  _ = numbers.add_lead(south("cv-7"), filing(2019, "CV"))
+  number = numbers.add_lead(case(north("CV-7")), 2019, "CV")
+  numbers.add_member(case(south("CV-7")), number)
+  _ = numbers.add_lead(case(south("cv-7")), 2019, "CV")
   expect numbers.look_up("CV-7") == :ambiguous([north("CV-7"), south("CV-7"), south("cv-7")])
 }
 
 test "text is ambiguous if neither of its cases was placed" {
   var numbers = Table.empty("CEN")
-  for number in [north("7"), south("7")] { numbers.add_unplaced(number, :faulty(:bad_year)) }
+  for number in [north("7"), south("7")] { numbers.add_unplaced(number, :faulty(:bad_year), none) }
   expect numbers.look_up("7") == :ambiguous([north("7"), south("7")])
 }
 
 test "looking up an unplaced number gives the reason" {
   var numbers = Table.empty("CEN")
-  numbers.add_unplaced(north("7"), :faulty(:bad_year))
+  numbers.add_unplaced(north("7"), :faulty(:bad_year), none)
   expect numbers.look_up("7") == :unplaced(north("7"), :faulty(:bad_year))
+}
+
+test "an ambiguous text's numbers are in filing order, after those with a fault" {
+  var numbers = Table.empty("CEN")
+  _ = numbers.add_lead(case(north("a"), "2019-03-03"), 2019, "CV")
+  _ = numbers.add_lead(case(south("a"), "2019-03-01"), 2019, "CV")
+  numbers.add_unplaced(north("A"), :consolidated_with(south("A")), date("2019-03-02"))
+  numbers.add_unplaced(south("A"), :faulty(:bad_year), none)
+  expect numbers.look_up("a") == :ambiguous([south("A"), south("a"), north("A"), north("a")])
 }
