@@ -2,11 +2,11 @@
 
 import ./consolidation { Grouping, group, no_link_leaves }
 import ./dockets { Docket, has_fault, has_no_fault, is_listed, plain_case_type }
-import ./numbers { DivisionCode, NewNumber, OldNumber }
+import ./numbers { Merger, NewNumber, OldNumber }
 import ./tables { Case, Entry, Reason, Table }
 
-pub fn assign_numbers(division: DivisionCode, dockets: [Docket]) -> Table {
-  claim result.division == division and result.edition == 1
+pub fn assign_numbers(merger: Merger, dockets: [Docket]) -> Table {
+  claim result.is_of(merger) and result.edition == 1
   claim result.serials_go_by_filing_date()
 
   // No number is lost, whether it's listed or only linked to.
@@ -58,7 +58,7 @@ pub fn assign_numbers(division: DivisionCode, dockets: [Docket]) -> Table {
     }
   }
 
-  place_all(division, group(dockets))
+  place_all(merger, group(dockets))
 }
 
 spec fn is_accounted_for(table: Table, number: OldNumber) -> Bool {
@@ -80,17 +80,17 @@ spec fn entry_for(table: Table, number: OldNumber) -> Entry? {
   if table.resolve(:former(number)) is some(merged) { table.entry(merged) } else { none }
 }
 
-fn place_all(division: DivisionCode, grouping: Grouping) -> Table {
+fn place_all(merger: Merger, grouping: Grouping) -> Table {
   proved require grouping.is_valid()
 
-  claim result.division == division and result.edition == 1
+  claim result.is_of(merger) and result.edition == 1
   claim result.serials_go_by_filing_date()
   claim every at in 0..grouping.records.size { is_settled(result, grouping, at) }
   claim has_only(result, grouping.positions)
 
-  var table = Table.empty(division)
+  var table = Table.empty(merger)
   for at, record in grouping.records {
-    invariant table.division == division and table.edition == 1
+    invariant table.is_of(merger) and table.edition == 1
     invariant table.serials_go_by_filing_date()
     invariant every done in 0..at { is_settled(table, grouping, done) }
     invariant has_only(table, grouping.positions)

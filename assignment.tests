@@ -1,12 +1,12 @@
 import time
 import unicode
 import ./numbers { OldNumber, Year }
-import ./samples { civil, north, south }
+import ./samples { civil, merger, north, south }
 
 fn new_text(table: Table, number: OldNumber) -> Text? { table.resolve(:former(number))?.text() }
 
 test "two dockets interleave by filing date" {
-  table = assign_numbers("CEN", [
+  table = assign_numbers(merger(), [
     civil(north("1"), "2019-01-10"),
     civil(north("2"), "2019-03-10"),
     civil(south("1"), "2019-02-10"),
@@ -19,7 +19,7 @@ test "two dockets interleave by filing date" {
 }
 
 test "a group takes its lead's year and case type, and leaves no gap in the others" {
-  table = assign_numbers("CEN", [
+  table = assign_numbers(merger(), [
     civil(north("1"), "2020-01-10", [south("1")]),
     civil(north("2"), "2020-02-10"),
     Docket { ..civil(south("1"), "2019-12-30"), case_type: "PR" },
@@ -31,12 +31,12 @@ test "a group takes its lead's year and case type, and leaves no gap in the othe
 
 test "a case keeps its docket's year, whenever it was filed" {
   filed = each("0001-01-01", "2019-12-31", "9999-12-31")
-  table = assign_numbers("CEN", [Docket { ..civil(north("1"), filed), year: 2020 }])
+  table = assign_numbers(merger(), [Docket { ..civil(north("1"), filed), year: 2020 }])
   expect new_text(table, north("1")) == "CEN-2020-CV-00001"
 }
 
 test "a fault holds back its whole group, and nothing else" {
-  table = assign_numbers("CEN", [
+  table = assign_numbers(merger(), [
     civil(north("1"), "2019-01-10", [south("1")]),
     civil(north("2"), "2019-02-10", [south("9")]),
     civil(north("3"), "2019-03-10"),
@@ -53,7 +53,7 @@ test "a fault holds back its whole group, and nothing else" {
 }
 
 test "a docket that's listed twice is one case, with the links of both listings" {
-  table = assign_numbers("CEN", [
+  table = assign_numbers(merger(), [
     civil(north("1"), "1999-01-10", [south("1")]),
     civil(north("1"), "1999-01-10", [south("2")]),
     civil(south("1"), "1999-02-10"),
@@ -64,7 +64,7 @@ test "a docket that's listed twice is one case, with the links of both listings"
 }
 
 test "the report explains each kind of fault" {
-  table = assign_numbers("CEN", [
+  table = assign_numbers(merger(), [
     civil(north(""), "2019-01-10"),
     Docket { ..civil(north("1"), "2019-01-10"), year: 19 },
     Docket { ..civil(north("2"), "2019-01-10"), case_type: "" },
@@ -82,7 +82,7 @@ test "the report explains each kind of fault" {
 }
 
 test "a line break in a number doesn't make the report name another case" {
-  table = assign_numbers("CEN", [
+  table = assign_numbers(merger(), [
     Docket { ..civil(north("1\n2"), "2019-01-10"), filed: none },
     civil(north("2"), "2019-01-10"),
   ])
@@ -93,7 +93,7 @@ test "a line break in a number doesn't make the report name another case" {
 test "the report has one printable line for each unplaced number, whatever its text" (
   links: List<OldNumber>,
 ) {
-  table = assign_numbers("CEN", [civil(north("1"), "2019-01-10", links)])
+  table = assign_numbers(merger(), [civil(north("1"), "2019-01-10", links)])
   report = table.report()
   lines = report.split('\n').list()  // `lines` would drop a leading byte order mark.
   expect lines.size == table.unplaced.size + 1 and lines.last() == ""
@@ -116,7 +116,7 @@ test "a long chain of links collapses under the case at its far end" {
     }
   })
 
-  table = assign_numbers("CEN", dockets)
+  table = assign_numbers(merger(), dockets)
   number = table.resolve(:former(number_at(0))) else panic("nothing has a fault")
   expect table.entry(number)?.lead == number_at(size - 1) and table.members(number).size == size
 }
@@ -186,8 +186,8 @@ test "the table matches a plain model, whatever order the dockets come in" (
 ) {
   dockets = dockets_from(sketches)
   leads = dockets.filter(docket => model_lead(dockets, docket.number) == docket)
-  table = assign_numbers("CEN", dockets)
-  reordered = assign_numbers("CEN", dockets.reversed())
+  table = assign_numbers(merger(), dockets)
+  reordered = assign_numbers(merger(), dockets.reversed())
   expect reordered.report() == table.report()
   for docket in dockets {
     for number in docket.consolidated_with + [docket.number] {
@@ -207,7 +207,7 @@ test "rows and members are in the model's filing order" (sketches: List<Sketch>)
   dockets = dockets_from(sketches)
   placed = dockets.filter(docket => model_lead(dockets, docket.number) is not none)
   in_order = placed.sorted_by(model_order).map(docket => docket.number)
-  table = assign_numbers("CEN", dockets)
+  table = assign_numbers(merger(), dockets)
   expect table.rows().map(row => row.former) == in_order
   for row in table.rows() {
     members = model_group(dockets, row.former)
@@ -219,7 +219,7 @@ test "a new number can be looked up as it's printed, whatever its case type" (
   year: Year,
   case_type: Text,
 ) {
-  table = assign_numbers("CEN", [Docket { ..civil(north("1"), "2019-01-10"), year, case_type }])
+  table = assign_numbers(merger(), [Docket { ..civil(north("1"), "2019-01-10"), year, case_type }])
   if table.resolve(:former(north("1"))) is some(number) {
     expect table.look_up(number.text()) == :found(number)
   } else {

@@ -35,6 +35,9 @@ pub fn filing_order(number: OldNumber, filed: time.Date?) -> (Int, Str, Size, St
 // The merged division's code, such as CEN, which begins each new number.
 pub type DivisionCode = Text where it.size > 0 and it.bytes.all(c => c is 'A'..='Z' | '0'..='9')
 
+// `first` and `second` are the divisions' names in the records service.
+pub data Merger { first: Text, second: Text, merged: DivisionCode }
+
 // A year has four digits, since 19 and 2019 would otherwise start two sequences for one year.
 pub type Year = Int where 1000 <= it <= 9999
 pub type CaseType = Text where it.size > 0

@@ -3,7 +3,7 @@
 
 pub shared type FakeRecords {
   dockets: Map<Text, List<Docket>> = Map(),
-  tables: Map<Text, List<Row>> = Map(),
+  tables: Map<Text, SavedTable> = Map(),
 }
 
 pub fn FakeRecords.new() -> FakeRecords { FakeRecords {} }
@@ -20,16 +20,24 @@ pub fn FakeRecords.add_division(edit self, division: Str) {
   _ = @dockets.get_or_insert(division, [])
 }
 
-// Returns the table that was written under a merged division's code.
-pub fn FakeRecords.saved_rows(self, division: Str) -> List<Row>? { try @tables.get(division) }
+// Returns the latest edition that was written under a merged division's code.
+pub fn FakeRecords.saved_table(self, division: Str) -> SavedTable? { try @tables.get(division) }
+
+pub fn FakeRecords.saved_rows(self, division: Str) -> List<Row>? {
+  (try @tables.get(division)).rows
+}
 
 pub FakeRecords is Records {
   fn read_dockets(self, division: Str) -> Records.read_dockets {
     :found(@dockets.get(division) else return :unknown_division)
   }
 
-  fn write_table(edit self, division: Str, rows: [Row]) -> Records.write_table {
-    if @tables.get_or_insert(division, copy rows) == rows { :saved } else { :has_other_table }
+  fn write_table(edit self, table: SavedTable) -> Records.write_table {
+    latest = @tables.get(table.division)
+    if latest == table { return :saved }
+    if (latest?.edition else 0) != table.edition - 1 { return :has_other_table }
+    @tables[table.division] = table
+    :saved
   }
 }
 

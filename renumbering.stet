@@ -6,11 +6,13 @@ pub module
 import ./assignment { assign_numbers }
 import ./dockets
 import ./numbers
+import ./saving { saved_form }
 import ./tables
 
 pub type OldNumber = numbers.OldNumber
 pub type NewNumber = numbers.NewNumber
 pub type DivisionCode = numbers.DivisionCode
+pub type Merger = numbers.Merger
 pub type Year = numbers.Year
 pub type CaseType = numbers.CaseType
 pub type Serial = numbers.Serial
@@ -23,6 +25,8 @@ pub type Edition = tables.Edition
 pub type Row = tables.Row
 pub type Lookup = tables.Lookup
 pub type Reason = tables.Reason
+pub type SavedTable = saving.SavedTable
+pub type UnplacedRow = saving.UnplacedRow
 
 // The court's records service. The program's provider dials it and sets the time limits. Don't add
 // a verb such as `dials` here: every program would then have to add this package as `trusted`.
@@ -32,14 +36,12 @@ pub port Records {
   // wouldn't be marked :cut_short, and part of a docket could pass for all of it.
   read_dockets(division: Str) within 24h -> found(List<Docket>) | unknown_division | failed(Text)
 
-  // Saves all of the rows or none. Writing the same rows again has to answer :saved, so that a
-  // retry is safe. A different table has to be refused, since the saved numbers may be in print.
-  write_table(division: Str, rows: [Row]) keeps within forever
-    -> saved | has_other_table | failed(Text)
+  // Saves all of an edition or none of it, and only if the latest under its code is the one before
+  // it, or it's the first and there's none. That check and the write have to be one step. Writing
+  // the latest edition again, equal in every field, has to answer :saved, so that a retry is safe.
+  // Anything else has to be refused, since the saved numbers may be in print.
+  write_table(table: SavedTable) keeps within forever -> saved | has_other_table | failed(Text)
 }
-
-// `first` and `second` are the divisions' names in the records service.
-pub data Merger { first: Text, second: Text, merged: DivisionCode }
 
 pub type PrepareError =
   | same_division
@@ -87,7 +89,7 @@ pub fn prepare(merger: Merger) -> Table fails PrepareError uses Records {
       any Records.read_dockets(b) returned :found(second) {
         a == merger.first
           and b == merger.second
-          and identical(result, assign_numbers(merger.merged, first + second))
+          and identical(result, assign_numbers(merger, first + second))
       }
     }
   }
@@ -111,7 +113,7 @@ pub fn prepare(merger: Merger) -> Table fails PrepareError uses Records {
   if merger.first == merger.second { fail :same_division }
   both = read_division(merger.first) + read_division(merger.second)
   if first_that_looks_new(both, merger.merged) is some(number) { fail :code_in_use(number) }
-  table = assign_numbers(merger.merged, both)
+  table = assign_numbers(merger, both)
 
   // So `look_up` never takes an old number for a new one.
   prove every former: OldNumber {
@@ -137,17 +139,14 @@ spec fn reads_as_new(number: OldNumber, code: DivisionCode) -> Bool {
     and merged.division == code
 }
 
-// Writes the table to the records service, under the merged division's code.
+// Writes the table to the records service, as the latest edition under the merged division's code.
 pub fn publish(table: Table) fails PublishError uses Records {
-  claim before Records.write_table(division, rows) {
-    division == table.division and rows == table.rows()
-  }
-
+  claim before Records.write_table(saved) { saved == saved_form(table) }
   claim Records.write_table.calls.size == 1
   claim succeeds == (Records.write_table returned :saved)
   claim (fails :has_other_table) == (Records.write_table returned :has_other_table)
 
-  match Records.write_table(table.division, table.rows()) {
+  match Records.write_table(saved_form(table)) {
     :saved => {}
     :has_other_table => fail :has_other_table
     :failed(why) => fail :not_confirmed(why)

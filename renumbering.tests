@@ -1,9 +1,7 @@
 import tasks
-import ./samples { civil, north, south }
+import ./samples { civil, merger, north, south }
 
 with renumbering
-
-fn merger() -> Merger { Merger { first: "North", second: "South", merged: "CEN" } }
 
 fn sample_dockets() -> List<Docket> {
   [
@@ -70,7 +68,7 @@ PagedRecords is Records {
     :found(listed)
   }
 
-  fn write_table(self, _division: Str, _rows: [Row]) -> Records.write_table { :saved }
+  fn write_table(self, _table: SavedTable) -> Records.write_table { :saved }
 }
 
 test "a read that the caller's deadline cuts short gives no table" {
@@ -160,6 +158,23 @@ test "a case that turns up later doesn't shift the published numbers" {
   Records.load([civil(south("0"), "2019-01-15")])
   expect publish(prepare(merger())) fails :has_other_table
   expect Records.saved_rows("CEN") == table.rows()
+}
+
+test "a first edition that differs only in its report is refused" {
+  Records.load(sample_dockets())
+  table = prepare(merger())
+  publish(table)
+  Records.load([Docket { ..civil(south("2"), "2019-01-01"), filed: none }])
+  other = prepare(merger())
+  expect other.rows() == table.rows()
+  expect publish(other) fails :has_other_table
+  expect Records.saved_table("CEN")?.unplaced == []
+}
+
+test "naming the divisions the other way round gives the same table" {
+  Records.load(sample_dockets())
+  publish(prepare(merger()))
+  publish(prepare(Merger { first: "South", second: "North", merged: "CEN" }))
 }
 
 fn try_to_publish(table: Table) -> Bool {

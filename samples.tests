@@ -2,7 +2,9 @@
 
 import time
 import ./dockets { Docket }
-import ./numbers { OldNumber }
+import ./numbers { Merger, OldNumber }
+
+pub fn merger() -> Merger { Merger { first: "North", second: "South", merged: "CEN" } }
 
 pub fn north(printed: Str) -> OldNumber { OldNumber { division: "North", printed } }
 

@@ -4,7 +4,7 @@ import idmap { Groups, Id, NamedIdMap }
 import time
 import ./dockets { Fault }
 import ./numbers {
-  CaseType, DivisionCode, NewNumber, OldNumber, Year, filing_order, plain_spelling,
+  CaseType, DivisionCode, Merger, NewNumber, OldNumber, Year, filing_order, plain_spelling,
 }
 
 // A docket number from before the merger, or from after it.
@@ -51,6 +51,7 @@ pub type Lookup =
 
 pub type Table {
   pub readonly division: DivisionCode,
+  pub readonly former_divisions: (Text, Text),
   pub readonly edition: Edition = 1,
   pub readonly unplaced: Map<OldNumber, Reason> = Map(),
   unplaced_dates: Map<OldNumber, time.Date> = Map(),
@@ -183,7 +184,7 @@ pub fn Table.look_up(self, printed: Str) -> Lookup {
   }
 }
 
-fn Table.filing_date(self, former: OldNumber) -> time.Date? {
+internal fn Table.filing_date(self, former: OldNumber) -> time.Date? {
   if @case(former) is some(case) { case.filed } else { try @unplaced_dates.get(former) }
 }
 
@@ -285,12 +286,21 @@ pub fn Table.report(self) -> Text {
   report
 }
 
-internal fn Table.empty(division: DivisionCode) -> Table {
-  claim result.division == division and result.edition == 1 and result.unplaced.is_empty()
+internal fn Table.empty(merger: Merger, edition: Edition = 1) -> Table {
+  claim result.is_of(merger) and result.edition == edition and result.unplaced.is_empty()
   claim every former: OldNumber { result.resolve(:former(former)) is none }
   claim every number: NewNumber { result.entry(number) is none }
 
-  Table { division }
+  // They're sorted, so that naming them the other way round doesn't make a different table.
+  Merger { first, second, merged } = merger
+  former_divisions = if first <= second { (first, second) } else { (second, first) }
+  Table { division: merged, former_divisions, edition }
+}
+
+internal spec fn Table.is_of(self, merger: Merger) -> Bool {
+  @division == merger.merged
+    and (@former_divisions == (merger.first, merger.second)
+      or @former_divisions == (merger.second, merger.first))
 }
 
 // Gives a case the next number in its year and case type.

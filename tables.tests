@@ -1,11 +1,11 @@
-import ./samples { date, north, south }
+import ./samples { date, merger, north, south }
 
 fn case(number: OldNumber, filed: Str = "2019-03-01") -> Case {
   Case { number, filed: date(filed), edition: 1 }
 }
 
 test "each year and case type counts from 1" {
-  var numbers = Table.empty("CEN")
+  var numbers = Table.empty(merger())
   expect "{numbers.add_lead(case(north("1")), 2019, "CV")}" == "CEN-2019-CV-00001"
   expect "{numbers.add_lead(case(north("2")), 2019, "CR")}" == "CEN-2019-CR-00001"
   expect "{numbers.add_lead(case(north("3")), 2020, "CV")}" == "CEN-2020-CV-00001"
@@ -13,7 +13,7 @@ test "each year and case type counts from 1" {
 }
 
 test "a member resolves to its lead's number, and uses up none of its own" {
-  var numbers = Table.empty("CEN")
+  var numbers = Table.empty(merger())
   number = numbers.add_lead(case(north("1")), 2019, "CV")
   numbers.add_member(case(south("1")), number)
   expect numbers.resolve(each(Number.former(north("1")), :former(south("1")), :merged(number)))
@@ -24,7 +24,7 @@ test "a member resolves to its lead's number, and uses up none of its own" {
 }
 
 test "a group has one lead among its rows, even with members in the lead's division" {
-  var numbers = Table.empty("CEN")
+  var numbers = Table.empty(merger())
   number = numbers.add_lead(case(north("2")), 2019, "CV")
   for member in [south("2"), north("1")] { numbers.add_member(case(member), number) }
   filed = date("2019-03-01")
@@ -38,7 +38,7 @@ test "a group has one lead among its rows, even with members in the lead's divis
 }
 
 test "a member that was filed on an earlier day becomes the lead" {
-  var numbers = Table.empty("CEN")
+  var numbers = Table.empty(merger())
   number = numbers.add_lead(case(north("1"), "2019-03-05"), 2019, "CV")
   numbers.add_member(case(north("2"), "2019-03-09"), number)
   numbers.add_member(case(south("1"), "2019-03-04"), number)
@@ -49,7 +49,7 @@ test "a member that was filed on an earlier day becomes the lead" {
 }
 
 test "a number that was never given out finds nothing" {
-  var numbers = Table.empty("CEN")
+  var numbers = Table.empty(merger())
   given = numbers.add_lead(case(north("1")), 2019, "CV")
   other = each(NewNumber { ..given, serial: 2 }, NewNumber { ..given, division: "EAST" })
   expect numbers.resolve(:merged(other)) is none and numbers.members(other).is_empty()
@@ -57,7 +57,7 @@ test "a number that was never given out finds nothing" {
 }
 
 test "an old or a new number is found as someone would type it" {
-  var numbers = Table.empty("CEN")
+  var numbers = Table.empty(merger())
   number = numbers.add_lead(case(north("19-CV-7")), 2019, "CV")
   typed = each("19-CV-7", " 19-cv-7 ", "CEN-2019-CV-00001", "cen-2019-cv-1")
   expect numbers.look_up(typed) == :found(number)
@@ -65,7 +65,7 @@ test "an old or a new number is found as someone would type it" {
 }
 
 test "text that both divisions printed is ambiguous, even if one case is unplaced" {
-  var numbers = Table.empty("CEN")
+  var numbers = Table.empty(merger())
   _ = numbers.add_lead(case(north("19-CV-7")), 2019, "CV")
   other = south(each("19-CV-7", "19-cv-7"))
   if each(true, false) {
@@ -78,14 +78,14 @@ test "text that both divisions printed is ambiguous, even if one case is unplace
 }
 
 test "text that both divisions printed is found if they're consolidated" {
-  var numbers = Table.empty("CEN")
+  var numbers = Table.empty(merger())
   number = numbers.add_lead(case(north("7")), 2019, "CV")
   numbers.add_member(case(south("7")), number)
   expect numbers.look_up("7") == :found(number)
 }
 
 test "text is ambiguous if only the last of three numbers is another case" {
-  var numbers = Table.empty("CEN")
+  var numbers = Table.empty(merger())
   number = numbers.add_lead(case(north("CV-7")), 2019, "CV")
   numbers.add_member(case(south("CV-7")), number)
   _ = numbers.add_lead(case(south("cv-7")), 2019, "CV")
@@ -93,19 +93,19 @@ test "text is ambiguous if only the last of three numbers is another case" {
 }
 
 test "text is ambiguous if neither of its cases was placed" {
-  var numbers = Table.empty("CEN")
+  var numbers = Table.empty(merger())
   for number in [north("7"), south("7")] { numbers.add_unplaced(number, :faulty(:bad_year), none) }
   expect numbers.look_up("7") == :ambiguous([north("7"), south("7")])
 }
 
 test "looking up an unplaced number gives the reason" {
-  var numbers = Table.empty("CEN")
+  var numbers = Table.empty(merger())
   numbers.add_unplaced(north("7"), :faulty(:bad_year), none)
   expect numbers.look_up("7") == :unplaced(north("7"), :faulty(:bad_year))
 }
 
 test "an ambiguous text's numbers are in filing order, after those with a fault" {
-  var numbers = Table.empty("CEN")
+  var numbers = Table.empty(merger())
   _ = numbers.add_lead(case(north("a"), "2019-03-03"), 2019, "CV")
   _ = numbers.add_lead(case(south("a"), "2019-03-01"), 2019, "CV")
   numbers.add_unplaced(north("A"), :consolidated_with(south("A")), date("2019-03-02"))

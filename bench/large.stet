@@ -1,6 +1,6 @@
 // Merges two long dockets, and checks what became of every number. test/large.sh runs it.
 
-import renumbering { Docket, Merger, OldNumber, Records, Row }
+import renumbering { Docket, Merger, OldNumber, Records, SavedTable }
 import time
 
 // One sequence holds them all, so its serials outgrow their five digits.
@@ -21,9 +21,9 @@ LargeCourt is Records {
     }))
   }
 
-  fn write_table(self, _division: Str, rows: [Row]) -> Records.write_table {
-    is_whole = rows.size == 2 * cases_per_division
-      and rows.all(row => row.is_lead == (row.former.division == "North"))
+  fn write_table(self, table: SavedTable) -> Records.write_table {
+    is_whole = table.rows.size == 2 * cases_per_division
+      and table.rows.all(row => row.is_lead == (row.former.division == "North"))
     if is_whole { :saved } else { :failed("the rows are wrong") }
   }
 }

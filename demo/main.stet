@@ -1,6 +1,6 @@
 // Merges two small divisions, and answers questions about their old numbers.
 
-import renumbering { Docket, Merger, OldNumber, Records, Row, Table }
+import renumbering { Docket, Merger, OldNumber, Records, SavedTable, Table }
 import time
 
 // A real provider would call the court's service. This one has its dockets built in.
@@ -12,8 +12,8 @@ SampleCourt is Records {
     if listed.is_empty() { :unknown_division } else { :found(listed) }
   }
 
-  fn write_table(self, _division: Str, rows: [Row]) -> Records.write_table {
-    for row in rows {
+  fn write_table(self, table: SavedTable) -> Records.write_table {
+    for row in table.rows {
       Console.print("{row.former} -> {row.merged}{if row.is_lead { "" } else { ", consolidated" }}")
     }
 

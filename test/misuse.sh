@@ -15,7 +15,8 @@ checks 'table = renumbering.prepare(renumbering.Merger { first: "A", second: "B"
 
 is_refused() { checks "$2" 2>&1 | grep -q "error: $1" || { echo "not refused: $2"; exit 1; }; }
 
-is_refused not-public 'table = Table.empty("CEN")'
-is_refused private-field 'table = Table { division: "CEN" }'
+is_refused not-public 'table = Table.empty(renumbering.Merger { first: "A", second: "B", merged: "C" })'
+is_refused private-field 'table = Table { division: "CEN", former_divisions: ("A", "B") }'
 is_refused private-field 'table.division = "CEN"'
+is_refused private-field 'table.edition = 2'
 is_refused private-field 'table.unplaced.clear()'
