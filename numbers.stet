@@ -63,6 +63,14 @@ pub fn NewNumber.parse(text: Str) -> NewNumber? {
   }
 }
 
+pub fn looks_new(number: OldNumber, code: DivisionCode) -> Bool {
+  NewNumber.parse(plain_spelling(number.printed))?.division == code
+}
+
+pub spec fn reads_as_new(number: OldNumber, code: DivisionCode) -> Bool {
+  NewNumber.parse(plain_spelling(number.printed)) is some(merged) and merged.division == code
+}
+
 // Texts that read the same have one plain spelling. It's in capitals, with nothing invisible, and
 // with space only between words. Compare numbers and case types by this alone.
 pub fn plain_spelling(text: Str) -> Text {

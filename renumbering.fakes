@@ -32,6 +32,10 @@ pub FakeRecords is Records {
     :found(@dockets.get(division) else return :unknown_division)
   }
 
+  fn read_table(self, division: Str) -> Records.read_table {
+    :found(@tables.get(division) else return :not_published)
+  }
+
   fn write_table(edit self, table: SavedTable) -> Records.write_table {
     latest = @tables.get(table.division)
     if latest == table { return :saved }

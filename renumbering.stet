@@ -5,8 +5,8 @@ pub module
 
 import ./assignment { assign_numbers }
 import ./dockets
-import ./numbers
-import ./saving { saved_form }
+import ./numbers { looks_new, reads_as_new }
+import ./saving { restore, saved_form }
 import ./tables
 
 pub type OldNumber = numbers.OldNumber
@@ -36,6 +36,10 @@ pub port Records {
   // wouldn't be marked :cut_short, and part of a docket could pass for all of it.
   read_dockets(division: Str) within 24h -> found(List<Docket>) | unknown_division | failed(Text)
 
+  // Returns the latest edition under a merged division's code, with every field as it was written.
+  // Its rows and its report's may be in any order. The limit is there for the same reason.
+  read_table(division: Str) within 24h -> found(SavedTable) | not_published | failed(Text)
+
   // Saves all of an edition or none of it, and only if the latest under its code is the one before
   // it, or it's the first and there's none. That check and the write have to be one step. Writing
   // the latest edition again, equal in every field, has to answer :saved, so that a retry is safe.
@@ -56,6 +60,18 @@ pub PrepareError is Shown {
       :unknown_division(division) => "the records service has no division called {division}"
       :not_read(division, why) => "couldn't read the dockets of {division}: {why}"
       :code_in_use(number) => "{number} looks like a new number, so choose another division code"
+    }
+  }
+}
+
+pub type ReadError = not_published | table_not_read(why: Text) | damaged(why: Text)
+
+pub ReadError is Shown {
+  fn text(self) -> Text {
+    match self {
+      :not_published => "no table has been published for this division"
+      :table_not_read(why) => "couldn't read the published table: {why}"
+      :damaged(why) => "the published table is damaged: {why}"
     }
   }
 }
@@ -134,11 +150,6 @@ spec fn is_clear_of(code: DivisionCode, docket: Docket) -> Bool {
     and every link in docket.consolidated_with { not reads_as_new(link, code) }
 }
 
-spec fn reads_as_new(number: OldNumber, code: DivisionCode) -> Bool {
-  NewNumber.parse(numbers.plain_spelling(number.printed)) is some(merged)
-    and merged.division == code
-}
-
 // Writes the table to the records service, as the latest edition under the merged division's code.
 pub fn publish(table: Table) fails PublishError uses Records {
   claim before Records.write_table(saved) { saved == saved_form(table) }
@@ -154,6 +165,22 @@ pub fn publish(table: Table) fails PublishError uses Records {
     :canceled => fail :not_confirmed("it was canceled")
     :malformed => fail :not_confirmed("its answer was malformed")
   }
+}
+
+// Returns the latest edition that was published under a merged division's code.
+pub fn read_back(code: DivisionCode) -> Table fails ReadError uses Records {
+  saved = match Records.read_table(code) {
+    :found(saved) => saved
+    :not_published => fail :not_published
+    :failed(why) => fail :table_not_read(why)
+    :cut_short(_) => fail :table_not_read("it was cut short")
+    :timed_out => fail :table_not_read("it timed out")
+    :canceled => fail :table_not_read("it was canceled")
+    :malformed => fail :table_not_read("the service's answer was malformed")
+  }
+
+  if saved.division != code { fail :damaged("it's the table of {saved.division}") }
+  restore(saved) catch damage { fail :damaged(damage.why) }
 }
 
 fn read_division(division: Str) -> List<Docket> fails PrepareError {
@@ -187,8 +214,4 @@ fn first_that_looks_new(listed: [Docket], code: DivisionCode) -> OldNumber? {
   }
 
   none
-}
-
-fn looks_new(number: OldNumber, code: DivisionCode) -> Bool {
-  NewNumber.parse(numbers.plain_spelling(number.printed))?.division == code
 }

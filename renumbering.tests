@@ -68,6 +68,8 @@ PagedRecords is Records {
     :found(listed)
   }
 
+  fn read_table(self, _division: Str) -> Records.read_table { :not_published }
+
   fn write_table(self, _table: SavedTable) -> Records.write_table { :saved }
 }
 
@@ -228,6 +230,9 @@ test "a failure says which division or number it's about, and why" {
   expect "{PrepareError.not_read("North", "down")}" == "couldn't read the dockets of North: down"
   expect "{PrepareError.code_in_use(north("7"))}"
     == "7 (North) looks like a new number, so choose another division code"
+  expect "{ReadError.not_published}" == "no table has been published for this division"
+  expect "{ReadError.table_not_read("down")}" == "couldn't read the published table: down"
+  expect "{ReadError.damaged("it's torn")}" == "the published table is damaged: it's torn"
   expect "{PublishError.has_other_table}"
     == "the records service already has a different table for this division"
   expect "{PublishError.not_confirmed("down")}"

@@ -2,7 +2,8 @@
 
 import time
 import ./dockets { Docket }
-import ./numbers { Merger, OldNumber }
+import ./numbers { Merger, NewNumber, OldNumber, Serial }
+import ./tables { Table }
 
 pub fn merger() -> Merger { Merger { first: "North", second: "South", merged: "CEN" } }
 
@@ -16,4 +17,38 @@ pub fn date(text: Str) -> time.Date { time.Date.parse(text) else panic("a test's
 pub fn civil(number: OldNumber, filed: Str, links: [OldNumber] = []) -> Docket {
   day = date(filed)
   Docket { number, year: day.year, case_type: "CV", filed: day, consolidated_with: copy links }
+}
+
+pub fn undated(number: OldNumber, links: [OldNumber] = []) -> Docket {
+  Docket { ..civil(number, "2019-01-01", links), filed: none }
+}
+
+pub fn cv(serial: Serial) -> NewNumber {
+  NewNumber { division: "CEN", year: 2019, case_type: "CV", serial }
+}
+
+// The first edition of these has N1 as 00001, S1 and N2 as 00002, and S2 in its report.
+pub fn first_dockets() -> List<Docket> {
+  [
+    civil(north("N1"), "2019-03-01"),
+    civil(south("S1"), "2019-05-01"),
+    civil(north("N2"), "2019-06-01", [south("S1")]),
+    undated(south("S2")),
+  ]
+}
+
+pub fn expect_same_answers(a: Table, b: Table) {
+  expect a.division == b.division and a.former_divisions == b.former_divisions
+  expect a.edition == b.edition and a.newly_placed() == b.newly_placed()
+  expect a.rows() == b.rows() and a.report() == b.report()
+  expect a.unplaced.entry_list() == b.unplaced.entry_list()
+  for former in a.rows().map(row => row.former) + a.unplaced.keys() {
+    expect a.look_up(former.printed) == b.look_up(former.printed)
+    expect a.resolve(:former(former)) == b.resolve(:former(former))
+  }
+
+  for merged in a.rows().map(row => row.merged) {
+    expect a.entry(merged) == b.entry(merged) and a.members(merged) == b.members(merged)
+    expect a.look_up(merged.text()) == b.look_up(merged.text())
+  }
 }

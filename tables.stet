@@ -214,7 +214,7 @@ spec fn Table.can_only_mean(self, spelling: Text, merged: NewNumber) -> Bool {
 }
 
 // The number was either placed or reported.
-internal spec fn Table.has(self, former: OldNumber) -> Bool {
+internal fn Table.has(self, former: OldNumber) -> Bool {
   @resolve(:former(former)) is not none or @unplaced.has(former)
 }
 

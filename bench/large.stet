@@ -21,6 +21,8 @@ LargeCourt is Records {
     }))
   }
 
+  fn read_table(self, _division: Str) -> Records.read_table { :not_published }
+
   fn write_table(self, table: SavedTable) -> Records.write_table {
     is_whole = table.rows.size == 2 * cases_per_division
       and table.rows.all(row => row.is_lead == (row.former.division == "North"))

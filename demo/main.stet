@@ -12,6 +12,8 @@ SampleCourt is Records {
     if listed.is_empty() { :unknown_division } else { :found(listed) }
   }
 
+  fn read_table(self, _division: Str) -> Records.read_table { :not_published }
+
   fn write_table(self, table: SavedTable) -> Records.write_table {
     for row in table.rows {
       Console.print("{row.former} -> {row.merged}{if row.is_lead { "" } else { ", consolidated" }}")
