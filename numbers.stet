@@ -50,6 +50,9 @@ pub NewNumber is Shown {
   fn text(self) -> Text { "{@division}-{@year}-{@case_type}-{@serial.zero_pad(5)}" }
 }
 
+// Returns a key that sorts one division's numbers by year, case type and serial.
+pub fn NewNumber.order(self) -> (Int, Str, Int) { (@year, @case_type[..], @serial) }
+
 // Reads a new number, with or without the zeros that pad its serial.
 pub fn NewNumber.parse(text: Str) -> NewNumber? {
   (division, after_division) = text.cut('-')

@@ -137,7 +137,13 @@ test "an old number that looks like a new one is damage" {
 }
 
 test "whatever the service answers, reading back doesn't panic" (saved: SavedTable) {
-  counted = SavedTable { ..saved, row_count: saved.rows.size, unplaced_count: saved.unplaced.size }
+  counted = SavedTable {
+    ..saved,
+    row_count: saved.rows.size,
+    unplaced_count: saved.unplaced.size,
+    numbers_in_conflict: saved.conflicts.sum(numbers => numbers.size),
+  }
+
   Records.read_table.answer_next(:found(counted))
   table = read_back(saved.division) catch :damaged(_) { return }
   expect Set.of(table.rows()) == Set.of(saved.rows)

@@ -27,6 +27,7 @@ pub type Lookup = tables.Lookup
 pub type Reason = tables.Reason
 pub type SavedTable = saving.SavedTable
 pub type UnplacedRow = saving.UnplacedRow
+pub type SavedReason = saving.SavedReason
 
 // The court's records service. The program's provider dials it and sets the time limits. Don't add
 // a verb such as `dials` here: every program would then have to add this package as `trusted`.
@@ -37,7 +38,7 @@ pub port Records {
   read_dockets(division: Str) within 24h -> found(List<Docket>) | unknown_division | failed(Text)
 
   // Returns the latest edition under a merged division's code, with every field as it was written.
-  // Its rows and its report's may be in any order. The limit is there for the same reason.
+  // Its lists may be in any order. The limit is there for the same reason.
   read_table(division: Str) within 24h -> found(SavedTable) | not_published | failed(Text)
 
   // Saves all of an edition or none of it, and only if the latest under its code is the one before

@@ -1,7 +1,8 @@
 // A table as the records service keeps it, and how it's checked and rebuilt from that.
 
 import time
-import ./numbers { DivisionCode, Merger, OldNumber, filing_order, looks_new }
+import ./dockets { Fault }
+import ./numbers { DivisionCode, Merger, NewNumber, OldNumber, filing_order, looks_new }
 import ./tables { Case, Edition, Reason, Row, Table }
 
 // One whole edition. The counts are saved apart from the lists, since nothing else would show that
@@ -12,12 +13,17 @@ pub data SavedTable {
   edition: Edition,
   rows: List<Row>,
   unplaced: List<UnplacedRow>,
+  conflicts: List<List<NewNumber>>,
   row_count: Size,
   unplaced_count: Size,
+  numbers_in_conflict: Int,
 }
 
 // A number in the report. It only has a date if its own record has no fault.
-pub data UnplacedRow { former: OldNumber, reason: Reason, filed: time.Date? }
+pub data UnplacedRow { former: OldNumber, reason: SavedReason, filed: time.Date? }
+
+// A conflict is named by its first number, so that a long one is only saved once.
+pub type SavedReason = faulty(Fault) | consolidated_with(OldNumber) | in_conflict(first: NewNumber)
 
 pub fn saved_form(table: Table) -> SavedTable {
   claim result.division == table.division and result.former_divisions == table.former_divisions
@@ -25,7 +31,7 @@ pub fn saved_form(table: Table) -> SavedTable {
 
   rows = table.rows()
   unplaced = table.unplaced.map((former, reason) => {
-    UnplacedRow { former, reason, filed: table.filing_date(former) }
+    UnplacedRow { former, reason: saved_reason(reason), filed: table.filing_date(former) }
   })
 
   SavedTable {
@@ -34,8 +40,18 @@ pub fn saved_form(table: Table) -> SavedTable {
     edition: table.edition,
     row_count: rows.size,
     unplaced_count: unplaced.size,
+    numbers_in_conflict: table.conflicts.sum(numbers => numbers.size),
     rows,
     unplaced,
+    conflicts: table.conflicts,
+  }
+}
+
+fn saved_reason(reason: Reason) -> SavedReason {
+  match reason {
+    :faulty(fault) => :faulty(fault)
+    :consolidated_with(other) => :consolidated_with(other)
+    :in_conflict(numbers) => :in_conflict(numbers.value[0])
   }
 }
 
@@ -44,6 +60,8 @@ pub data Damage { why: Text }
 pub fn restore(saved: SavedTable) -> Table fails Damage {
   check_count("rows", saved.rows.size, saved.row_count)
   check_count("unplaced numbers", saved.unplaced.size, saved.unplaced_count)
+  in_conflict = saved.conflicts.sum(numbers => numbers.size)
+  check_count("numbers in conflict", in_conflict, saved.numbers_in_conflict)
 
   (first, second) = saved.former_divisions
   var table = Table.empty(Merger { first, second, merged: saved.division }, saved.edition)
@@ -53,11 +71,9 @@ pub fn restore(saved: SavedTable) -> Table fails Damage {
     restore_row(edit table, row)
   }
 
-  for row in saved.unplaced.sorted_by(row => filing_order(row.former, row.filed)) {
-    check_can_add(table, row.former)
-    table.add_unplaced(row.former, row.reason, row.filed)
-  }
-
+  check_conflicts(table, saved.conflicts)
+  table.set_conflicts(saved.conflicts)
+  restore_unplaced(edit table, saved.unplaced)
   table
 }
 
@@ -79,6 +95,35 @@ fn restore_row(edit table: Table, row: Row) fails Damage {
     }
 
     table.add_member(case, merged)
+  }
+}
+
+fn restore_unplaced(edit table: Table, rows: [UnplacedRow]) fails Damage {
+  conflicts = Map.of(table.conflicts, numbers => (numbers[0], Frozen.of(numbers)))
+  for row in rows.sorted_by(row => filing_order(row.former, row.filed)) {
+    check_can_add(table, row.former)
+    reason: Reason = match row.reason {
+      :faulty(fault) => :faulty(fault)
+      :consolidated_with(other) => :consolidated_with(other)
+      :in_conflict(first) => {
+        :in_conflict(conflicts.get(first)
+          else fail Damage { why: "no conflict begins with {first}" })
+      }
+    }
+
+    table.add_unplaced(row.former, reason, row.filed)
+  }
+}
+
+fn check_conflicts(table: Table, conflicts: [List<NewNumber>]) fails Damage {
+  var seen = Set<NewNumber>()
+  for numbers in conflicts {
+    if numbers.size < 2 { fail Damage { why: "a conflict has fewer than two numbers" } }
+    for number in numbers {
+      if table.entry(number) is none { fail Damage { why: "{number} has no lead" } }
+      if seen.has(number) { fail Damage { why: "{number} is among its conflicts twice" } }
+      seen.add(number)
+    }
   }
 }
 

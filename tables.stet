@@ -30,17 +30,24 @@ pub data Row {
 }
 
 // Why an old number has no new one. It has a fault itself, or it's consolidated with a number that
-// does, which leaves its group's lead in doubt.
-pub type Reason = faulty(Fault) | consolidated_with(OldNumber)
+// does, which leaves its group's lead in doubt, or its group has several published numbers. That
+// list may be long, so the group's reasons share it.
+pub type Reason =
+  | faulty(Fault)
+  | consolidated_with(OldNumber)
+  | in_conflict(Frozen<List<NewNumber>>)
 
 pub Reason is Shown {
   fn text(self) -> Text {
     match self {
       :faulty(fault) => fault.explanation
       :consolidated_with(other) => "it's consolidated with {other}, which couldn't be placed"
+      :in_conflict(numbers) => "its group has several published numbers: {listed(numbers.value)}"
     }
   }
 }
+
+fn listed(numbers: [NewNumber]) -> Text { numbers.map(number => number.text()).join(", ") }
 
 // What some text from a filing or a letter refers to.
 pub type Lookup =
@@ -54,6 +61,8 @@ pub type Table {
   pub readonly former_divisions: (Text, Text),
   pub readonly edition: Edition = 1,
   pub readonly unplaced: Map<OldNumber, Reason> = Map(),
+  // Each has the published numbers of one group, in order of year, case type and serial.
+  pub readonly conflicts: List<List<NewNumber>> = [],
   unplaced_dates: Map<OldNumber, time.Date> = Map(),
   entries: NamedIdMap<NewNumber, Entry> = NamedIdMap.new(),
   cases: NamedIdMap<OldNumber, Case> = NamedIdMap.new(),
@@ -279,10 +288,15 @@ pub fn Table.newly_placed(self) -> List<OldNumber> {
   placed.map(case => case.number)
 }
 
-// Returns a line for each number that couldn't be placed, with the reason.
+// Returns a line for each number that couldn't be placed, with the reason, and then one for each
+// conflict.
 pub fn Table.report(self) -> Text {
   var report = ""
   for number, reason in @unplaced { report.add("{number}: {reason}\n") }
+  for numbers in @conflicts {
+    report.add("{listed(numbers)}: these are consolidated, but each keeps its own cases\n")
+  }
+
   report
 }
 
@@ -371,6 +385,15 @@ internal fn Table.add_unplaced(edit self, number: OldNumber, reason: Reason, fil
   @unplaced[number] = reason
   if filed is some(date) { @unplaced_dates[number] = date }
   add_spelling(edit @by_spelling, number)
+}
+
+internal fn Table.set_conflicts(edit self, take conflicts: List<List<NewNumber>>) {
+  claim every former: OldNumber { @places_alike(old self, former) }
+  claim every number: NewNumber { @entry(number) == (old self).entry(number) }
+
+  for edit numbers in conflicts { numbers.sort_by(number => number.order()) }
+  conflicts.sort_by(numbers => numbers[0].order())
+  @conflicts = conflicts
 }
 
 fn add_spelling(edit by_spelling: Map<Text, List<OldNumber>>, number: OldNumber) {
