@@ -124,6 +124,9 @@ test "a report that lost a number, or has a placed one, is damaged" {
 test "what belongs to another code or a later edition is damage" {
   var saved = first_saved()
   expect read_as(SavedTable { ..saved, division: "MID" }) fails :damaged("it's the table of MID")
+  expect read_as(SavedTable { ..saved, edition: Int.max_value() }) fails :damaged(
+    "no edition could follow it"
+  )
   saved.rows[2].edition = 2
   expect read_as(saved) fails :damaged("N2 (North) is from a later edition")
   saved.rows[0].merged.division = "MID"

@@ -15,6 +15,11 @@ pub fn FakeRecords.load(edit self, listed: [Docket]) {
   }
 }
 
+// Gives a division these dockets in place of those that it had.
+pub fn FakeRecords.replace_dockets(edit self, division: Str, listed: [Docket]) {
+  @dockets[division] = copy listed
+}
+
 // Adds a division that may have no dockets.
 pub fn FakeRecords.add_division(edit self, division: Str) {
   _ = @dockets.get_or_insert(division, [])

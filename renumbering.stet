@@ -7,6 +7,7 @@ import ./assignment { assign_numbers }
 import ./dockets
 import ./numbers { looks_new, reads_as_new }
 import ./saving { restore, saved_form }
+import ./supplement { next_edition }
 import ./tables
 
 pub type OldNumber = numbers.OldNumber
@@ -127,10 +128,7 @@ pub fn prepare(merger: Merger) -> Table fails PrepareError uses Records {
     }
   }
 
-  if merger.first == merger.second { fail :same_division }
-  both = read_division(merger.first) + read_division(merger.second)
-  if first_that_looks_new(both, merger.merged) is some(number) { fail :code_in_use(number) }
-  table = assign_numbers(merger, both)
+  table = assign_numbers(merger, read_both(merger))
 
   // So `look_up` never takes an old number for a new one.
   prove every former: OldNumber {
@@ -138,6 +136,15 @@ pub fn prepare(merger: Merger) -> Table fails PrepareError uses Records {
   }
 
   table
+}
+
+// Builds the next edition from the published one and its two divisions' current dockets. It writes
+// nothing. If neither the rows nor the report would change, it returns the published edition.
+pub fn prepare_supplement(code: DivisionCode) -> Table fails ReadError | PrepareError uses Records {
+  published = read_back(code)
+  (first, second) = published.former_divisions
+  both = read_both(Merger { first, second, merged: code })
+  next_edition(published, both)
 }
 
 spec fn is_usable(listed: [Docket], division: Str, code: DivisionCode) -> Bool {
@@ -182,6 +189,13 @@ pub fn read_back(code: DivisionCode) -> Table fails ReadError uses Records {
 
   if saved.division != code { fail :damaged("it's the table of {saved.division}") }
   restore(saved) catch damage { fail :damaged(damage.why) }
+}
+
+fn read_both(merger: Merger) -> List<Docket> fails PrepareError {
+  if merger.first == merger.second { fail :same_division }
+  both = read_division(merger.first) + read_division(merger.second)
+  if first_that_looks_new(both, merger.merged) is some(number) { fail :code_in_use(number) }
+  both
 }
 
 fn read_division(division: Str) -> List<Docket> fails PrepareError {

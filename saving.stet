@@ -47,7 +47,7 @@ pub fn saved_form(table: Table) -> SavedTable {
   }
 }
 
-fn saved_reason(reason: Reason) -> SavedReason {
+pub fn saved_reason(reason: Reason) -> SavedReason {
   match reason {
     :faulty(fault) => :faulty(fault)
     :consolidated_with(other) => :consolidated_with(other)
@@ -62,6 +62,7 @@ pub fn restore(saved: SavedTable) -> Table fails Damage {
   check_count("unplaced numbers", saved.unplaced.size, saved.unplaced_count)
   in_conflict = saved.conflicts.sum(numbers => numbers.size)
   check_count("numbers in conflict", in_conflict, saved.numbers_in_conflict)
+  if saved.edition == Int.max_value() { fail Damage { why: "no edition could follow it" } }
 
   (first, second) = saved.former_divisions
   var table = Table.empty(Merger { first, second, merged: saved.division }, saved.edition)

@@ -222,9 +222,13 @@ spec fn Table.can_only_mean(self, spelling: Text, merged: NewNumber) -> Bool {
   }
 }
 
+internal fn Table.has_placed(self, former: OldNumber) -> Bool {
+  @resolve(:former(former)) is not none
+}
+
 // The number was either placed or reported.
 internal fn Table.has(self, former: OldNumber) -> Bool {
-  @resolve(:former(former)) is not none or @unplaced.has(former)
+  @has_placed(former) or @unplaced.has(former)
 }
 
 pub fn Table.entry(self, number: NewNumber) -> read Entry? {
@@ -315,6 +319,21 @@ internal spec fn Table.is_of(self, merger: Merger) -> Bool {
   @division == merger.merged
     and (@former_divisions == (merger.first, merger.second)
       or @former_divisions == (merger.second, merger.first))
+}
+
+// Returns the start of the next edition, which has the same cases and an empty report.
+internal fn Table.successor(self) -> Table {
+  var by_spelling = Map<Text, List<OldNumber>>()
+  for id in @cases.by_id.ids() { add_spelling(edit by_spelling, @cases.at(id).number) }
+
+  Table {
+    ..self,
+    edition: @edition + 1,
+    unplaced: Map(),
+    conflicts: [],
+    unplaced_dates: Map(),
+    by_spelling,
+  }
 }
 
 // Gives a case the next number in its year and case type.
