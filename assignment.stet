@@ -48,6 +48,11 @@ pub fn assign_numbers(merger: Merger, dockets: [Docket]) -> Table {
     }
   }
 
+  // Each case keeps its docket's date, which a supplement goes by.
+  claim every docket in dockets {
+    if result.case(docket.number) is some(case) { docket.filed == case.filed and case.edition == 1 }
+  }
+
   // A number is only reported for a fault that's really there, in its record or in its group.
   claim every number, reason in result.unplaced { is_true_reason(number, reason, result, dockets) }
 
@@ -140,6 +145,9 @@ spec fn is_settled(table: Table, grouping: Grouping, at: Size) -> Bool {
       and merged.year == filing.year
       and merged.case_type == filing.case_type
       and table.entry(merged) == Entry { number: merged, lead: head.number, filed: filing.date }
+      and table.case(number) is some(case)
+      and case.edition == 1
+      and grouping.records[at].filed() == case.filed
   } else {
     table.resolve(:former(number)) is none
       and table.unplaced.get(number) is some(reason)

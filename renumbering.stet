@@ -4,7 +4,7 @@
 pub module
 
 import ./assignment { assign_numbers }
-import ./dockets
+import ./dockets { is_linked_to, is_listed }
 import ./numbers { looks_new, reads_as_new }
 import ./saving { restore, saved_form }
 import ./supplement { next_edition }
@@ -128,23 +128,60 @@ pub fn prepare(merger: Merger) -> Table fails PrepareError uses Records {
     }
   }
 
-  table = assign_numbers(merger, read_both(merger))
+  both = read_both(merger)
+  table = assign_numbers(merger, both)
 
   // So `look_up` never takes an old number for a new one.
   prove every former: OldNumber {
-    if table.has(former) { not reads_as_new(former, merger.merged) }
+    if table.has(former) { is_listed(former, both) or is_linked_to(former, both) }
   }
 
+  prove table.has_none_that_reads_as_new()
   table
 }
 
 // Builds the next edition from the published one and its two divisions' current dockets. It writes
 // nothing. If neither the rows nor the report would change, it returns the published edition.
 pub fn prepare_supplement(code: DivisionCode) -> Table fails ReadError | PrepareError uses Records {
+  claim Records.write_table never called
+
+  // It's built from the edition that was read and all that the service gave for its divisions, so
+  // the claims of `next_edition` hold of it.
+  claim if succeeds {
+    any read_back(read) returned published {
+      any Records.read_dockets(a) returned :found(first) {
+        any Records.read_dockets(b) returned :found(second) {
+          read == code
+            and published.former_divisions == (a, b)
+            and identical(result, next_edition(published, first + second))
+        }
+      }
+    }
+  }
+
+  // It fails just where reading back or preparing would.
+  claim succeeds == any read_back(_) returned published {
+    published.former_divisions.0 != published.former_divisions.1
+      and every Records.read_dockets(division) returned answer {
+        answer is :found(listed) and is_usable(listed, division, code)
+      }
+  }
+
+  // The text on an old filing never leads to some other case.
+  claim if succeeds {
+    every former: OldNumber {
+      if result.has(former) and result.look_up(former.printed) is :found(merged) {
+        result.resolve(:former(former)) == merged
+      }
+    }
+  }
+
   published = read_back(code)
   (first, second) = published.former_divisions
   both = read_both(Merger { first, second, merged: code })
-  next_edition(published, both)
+  table = next_edition(published, both)
+  prove table.has_none_that_reads_as_new()
+  table
 }
 
 spec fn is_usable(listed: [Docket], division: Str, code: DivisionCode) -> Bool {
@@ -177,6 +214,20 @@ pub fn publish(table: Table) fails PublishError uses Records {
 
 // Returns the latest edition that was published under a merged division's code.
 pub fn read_back(code: DivisionCode) -> Table fails ReadError uses Records {
+  claim Records.write_table never called and Records.read_dockets never called
+  claim (fails :not_published) == (Records.read_table returned :not_published)
+
+  // It's rebuilt from a whole answer, so the claims of `restore` hold of it.
+  claim if succeeds {
+    any Records.read_table(read) returned :found(answer) {
+      read == code and restore(answer) returns table and identical(result, table)
+    }
+  }
+
+  claim if succeeds {
+    result.division == code and result.has_none_that_reads_as_new()
+  }
+
   saved = match Records.read_table(code) {
     :found(saved) => saved
     :not_published => fail :not_published
@@ -192,6 +243,14 @@ pub fn read_back(code: DivisionCode) -> Table fails ReadError uses Records {
 }
 
 fn read_both(merger: Merger) -> List<Docket> fails PrepareError {
+  claim if succeeds {
+    every former: OldNumber {
+      if is_listed(former, result) or is_linked_to(former, result) {
+        not reads_as_new(former, merger.merged)
+      }
+    }
+  }
+
   if merger.first == merger.second { fail :same_division }
   both = read_division(merger.first) + read_division(merger.second)
   if first_that_looks_new(both, merger.merged) is some(number) { fail :code_in_use(number) }

@@ -2,7 +2,9 @@
 
 import time
 import ./dockets { Fault }
-import ./numbers { DivisionCode, Merger, NewNumber, OldNumber, filing_order, looks_new }
+import ./numbers {
+  DivisionCode, Merger, NewNumber, OldNumber, filing_order, looks_new, reads_as_new,
+}
 import ./tables { Case, Edition, Reason, Row, Table }
 
 // One whole edition. The counts are saved apart from the lists, since nothing else would show that
@@ -28,6 +30,10 @@ pub type SavedReason = faulty(Fault) | consolidated_with(OldNumber) | in_conflic
 pub fn saved_form(table: Table) -> SavedTable {
   claim result.division == table.division and result.former_divisions == table.former_divisions
   claim result.edition == table.edition and result.rows == table.rows()
+  claim result.conflicts == table.conflicts
+  claim every former: OldNumber {
+    table.unplaced.has(former) == any row in result.unplaced { row.former == former }
+  }
 
   rows = table.rows()
   unplaced = table.unplaced.map((former, reason) => {
@@ -58,6 +64,17 @@ pub fn saved_reason(reason: Reason) -> SavedReason {
 pub data Damage { why: Text }
 
 pub fn restore(saved: SavedTable) -> Table fails Damage {
+  claim if succeeds {
+    result.division == saved.division and result.edition == saved.edition
+  }
+
+  claim if succeeds {
+    has_just(result, saved.rows) and reports_just(result, saved.unplaced)
+  }
+
+  claim if succeeds { saved.rows.size == saved.row_count }
+  claim if succeeds { result.has_none_that_reads_as_new() }
+
   check_count("rows", saved.rows.size, saved.row_count)
   check_count("unplaced numbers", saved.unplaced.size, saved.unplaced_count)
   in_conflict = saved.conflicts.sum(numbers => numbers.size)
@@ -68,17 +85,58 @@ pub fn restore(saved: SavedTable) -> Table fails Damage {
   var table = Table.empty(Merger { first, second, merged: saved.division }, saved.edition)
 
   // The leads go first, so that each serial is given out again in its turn.
-  for row in saved.rows.sorted_by(row => (not row.is_lead, row.merged.serial)) {
+  rows = saved.rows.sorted_by(row => (not row.is_lead, row.merged.serial))
+  for at, row in rows {
+    invariant table.division == saved.division and table.edition == saved.edition
+    invariant has_just(table, rows[..at]) and table.unplaced.is_empty()
+    invariant table.has_none_that_reads_as_new()
+
     restore_row(edit table, row)
   }
 
+  prove has_just(table, saved.rows)
   check_conflicts(table, saved.conflicts)
   table.set_conflicts(saved.conflicts)
   restore_unplaced(edit table, saved.unplaced)
   table
 }
 
+spec fn has_just(table: Table, rows: [Row]) -> Bool {
+  (every row in rows { has_row(table, row) }) and every former: OldNumber {
+    if table.has_placed(former) {
+      any row in rows { row.former == former }
+    }
+  }
+}
+
+spec fn has_row(table: Table, row: Row) -> Bool {
+  table.resolve(:former(row.former)) == row.merged
+    and table.case(row.former)
+      == Case { number: row.former, filed: row.filed, edition: row.edition }
+    and table.entry(row.merged) is some(entry)
+    and row.is_lead == (entry.lead == row.former)
+}
+
+spec fn reports_just(table: Table, rows: [UnplacedRow]) -> Bool {
+  every former: OldNumber {
+    table.unplaced.has(former) == any row in rows { row.former == former }
+  }
+}
+
 fn restore_row(edit table: Table, row: Row) fails Damage {
+  claim table.division == old table.division and table.edition == old table.edition
+  claim identical(table.unplaced, old table.unplaced)
+  claim if succeeds {
+    has_row(table, row)
+      and not (old table).has(row.former)
+      and not reads_as_new(row.former, table.division)
+  }
+
+  claim every other: OldNumber { other == row.former or table.places_alike(old table, other) }
+  claim every number: NewNumber {
+    if (old table).entry(number) is some(entry) { table.entry(number) == entry }
+  }
+
   Row { former, merged, is_lead, filed, edition } = row
   check_can_add(table, former)
   if merged.division != table.division { fail Damage { why: "{merged} has another code" } }
@@ -100,8 +158,19 @@ fn restore_row(edit table: Table, row: Row) fails Damage {
 }
 
 fn restore_unplaced(edit table: Table, rows: [UnplacedRow]) fails Damage {
+  proved require table.unplaced.is_empty() and table.has_none_that_reads_as_new()
+
+  claim has_same_cases(table, old table)
+  claim if succeeds {
+    reports_just(table, rows) and table.has_none_that_reads_as_new()
+  }
+
   conflicts = Map.of(table.conflicts, numbers => (numbers[0], Frozen.of(numbers)))
-  for row in rows.sorted_by(row => filing_order(row.former, row.filed)) {
+  in_order = rows.sorted_by(row => filing_order(row.former, row.filed))
+  for at, row in in_order {
+    invariant has_same_cases(table, old table)
+    invariant reports_just(table, in_order[..at]) and table.has_none_that_reads_as_new()
+
     check_can_add(table, row.former)
     reason: Reason = match row.reason {
       :faulty(fault) => :faulty(fault)
@@ -136,5 +205,19 @@ fn check_can_add(table: Table, former: OldNumber) fails Damage {
 fn check_count(what: Str, found: Int, saved: Int) fails Damage {
   if found != saved {
     fail Damage { why: "its {what} come to {found}, but {saved} were saved" }
+  }
+}
+
+pub spec fn has_same_cases(a: Table, b: Table) -> Bool {
+  a.division == b.division
+    and a.edition == b.edition
+    and (every former: OldNumber { a.places_alike(b, former) })
+    and every number: NewNumber { a.entry(number) == b.entry(number) }
+}
+
+pub proof fn saved_table_reads_back(table: Table) {
+  claim if restore(saved_form(table)) returns back {
+    has_same_cases(back, table)
+      and every former: OldNumber { back.unplaced.has(former) == table.unplaced.has(former) }
   }
 }

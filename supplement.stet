@@ -1,8 +1,8 @@
 // Makes the next edition from the published one and both divisions' current dockets. A number that
 // the published edition didn't place is waiting.
 
-import ./consolidation { Grouping, group }
-import ./dockets { Docket }
+import ./consolidation { Grouping, Record, group, no_link_leaves }
+import ./dockets { Docket, Fault, has_fault, has_no_fault, is_justified, is_linked_to, is_listed }
 import ./numbers { NewNumber, OldNumber }
 import ./saving { saved_reason }
 import ./tables { Case, Table }
@@ -10,8 +10,84 @@ import ./tables { Case, Table }
 // The published numbers of each group that has any, by the position of the group's head.
 type GroupNumbers = Map<Size, Frozen<List<NewNumber>>>
 
-pub fn next_edition(take published: Table, dockets: [Docket]) -> Table {
-  table = place_waiting(published, group(with_published(published, dockets)))
+pub fn next_edition(published: Table, dockets: [Docket]) -> Table {
+  claim result.division == published.division
+  claim result.former_divisions == published.former_divisions
+  claim identical(result, published) or result.edition == published.edition + 1
+
+  // What's in print stays true.
+  claim every former: OldNumber {
+    if published.has_placed(former) { result.places_alike(published, former) }
+  }
+
+  claim every number: NewNumber {
+    if published.entry(number) is not none { result.entry(number) is not none }
+  }
+
+  // No number is lost, and none is made up.
+  claim every docket in dockets {
+    result.has(docket.number) and every link in docket.consolidated_with { result.has(link) }
+  }
+
+  claim every former: OldNumber {
+    if result.has(former) {
+      published.has_placed(former) or is_listed(former, dockets) or is_linked_to(former, dockets)
+    }
+  }
+
+  // A waiting case is only placed under the same number as all that it's linked with.
+  claim every docket in dockets {
+    every link in docket.consolidated_with {
+      if is_new(docket.number, result, published) or is_new(link, result, published) {
+        result.resolve(:former(link)) == result.resolve(:former(docket.number))
+      }
+    }
+  }
+
+  // No number goes to an unrelated case, so none is reused.
+  claim every side: Set<OldNumber> {
+    if no_link_leaves(side, dockets) and splits_no_number(side, published) {
+      splits_no_number(side, result)
+    }
+  }
+
+  // A case is placed with its docket's date, and only if its record has no fault.
+  claim every former: OldNumber {
+    if is_new(former, result, published) {
+      has_no_fault(former, dockets)
+        and result.case(former) is some(case)
+        and case.edition == result.edition
+        and any docket in dockets { docket.number == former and docket.filed == case.filed }
+    }
+  }
+
+  grouping = group_with_published(published, dockets)
+  table = place_waiting(published, grouping, published_numbers(published, grouping))
+  prove every former: OldNumber {
+    if grouping.positions.get(former) is some(at) {
+      grouping.records[at].number == former
+        and (published.has_placed(former) or is_screened(grouping.records[at], dockets))
+        and table.has(former)
+    }
+  }
+
+  prove every former: OldNumber {
+    if is_new(former, table, published) {
+      grouping.positions.get(former) is some(at)
+        and grouping.records[at].status is :sound(filing)
+        and table.case(former)
+          == Case { number: former, filed: filing.date, edition: table.edition }
+    }
+  }
+
+  prove every a: OldNumber {
+    every b: OldNumber {
+      if is_new(a, table, published) and head_of(grouping, a) == head_of(grouping, b) {
+        table.resolve(:former(a)) == table.resolve(:former(b))
+      }
+    }
+  }
+
   if table.newly_placed().is_empty() and has_same_report(table, published) {
     published
   } else {
@@ -19,9 +95,99 @@ pub fn next_edition(take published: Table, dockets: [Docket]) -> Table {
   }
 }
 
+spec fn is_new(former: OldNumber, table: Table, published: Table) -> Bool {
+  table.has_placed(former) and not published.has_placed(former)
+}
+
+spec fn share_a_number(a: OldNumber, b: OldNumber, table: Table) -> Bool {
+  table.has_placed(a) and table.resolve(:former(a)) == table.resolve(:former(b))
+}
+
+spec fn splits_no_number(side: Set<OldNumber>, table: Table) -> Bool {
+  every a: OldNumber {
+    every b: OldNumber {
+      if share_a_number(a, b, table) { side.has(a) == side.has(b) }
+    }
+  }
+}
+
+spec fn lead_of(table: Table, former: OldNumber) -> OldNumber? {
+  if table.resolve(:former(former)) is some(merged) { table.entry(merged)?.lead } else { none }
+}
+
+fn group_with_published(published: Table, dockets: [Docket]) -> Grouping {
+  claim result.is_valid() and keeps_numbers_whole(result, published)
+  claim every docket in dockets {
+    head_of(result, docket.number) is some(head)
+      and every link in docket.consolidated_with { head_of(result, link) == head }
+  }
+
+  claim every record in result.records {
+    published.has_placed(record.number) or is_screened(record, dockets)
+  }
+
+  claim every side: Set<OldNumber> {
+    if no_link_leaves(side, dockets) and splits_no_number(side, published) {
+      result.stays_within(side)
+    }
+  }
+
+  seen = with_published(published, dockets)
+  prove every side: Set<OldNumber> {
+    if no_link_leaves(side, dockets) and splits_no_number(side, published) {
+      no_link_leaves(side, seen)
+    }
+  }
+
+  prove every number: OldNumber {
+    if not published.has_placed(number) {
+      is_listed(number, seen) == is_listed(number, dockets)
+        and if is_linked_to(number, seen) { is_linked_to(number, dockets) }
+    }
+  }
+
+  prove every number: OldNumber {
+    every fault: Fault {
+      if not published.has_placed(number) {
+        has_fault(number, fault, seen) == has_fault(number, fault, dockets)
+      }
+    }
+  }
+
+  grouping = group(seen)
+  prove every former: OldNumber {
+    if lead_of(published, former) is some(lead) {
+      head_of(grouping, former) is some(head) and head_of(grouping, lead) == head
+    }
+  }
+
+  grouping
+}
+
+spec fn is_screened(record: Record, dockets: [Docket]) -> Bool {
+  is_justified(record.number, record.status, dockets)
+    and (record.status is :faulty(_) or has_no_fault(record.number, dockets))
+}
+
 // Returns the dockets as a supplement sees them. Each placed case is listed with its published
 // details, keeps its current links, and is also linked to its lead.
 fn with_published(published: Table, dockets: [Docket]) -> List<Docket> {
+  claim every docket in dockets {
+    any seen in result { stands_for(seen, docket, published) }
+  }
+
+  claim every former: OldNumber {
+    if lead_of(published, former) is some(lead) {
+      any seen in result { seen.number == former and seen.consolidated_with.has(lead) }
+    }
+  }
+
+  claim every seen in result {
+    (any docket in dockets { stands_for(seen, docket, published) })
+      or (lead_of(published, seen.number) is some(lead)
+        and every link in seen.consolidated_with { link == lead })
+  }
+
   current = dockets.map(docket => {
     if published.has_placed(docket.number) {
       placed_docket(published, docket.number, docket.consolidated_with)
@@ -36,6 +202,12 @@ fn with_published(published: Table, dockets: [Docket]) -> List<Docket> {
   })
 }
 
+spec fn stands_for(seen: Docket, docket: Docket, published: Table) -> Bool {
+  seen.number == docket.number
+    and seen.consolidated_with == docket.consolidated_with
+    and (published.has_placed(docket.number) or seen == docket)
+}
+
 fn placed_docket(published: Table, number: OldNumber, links: [OldNumber]) -> Docket {
   merged = published.resolve(:former(number)) else panic("the case was placed")
   Docket {
@@ -47,32 +219,51 @@ fn placed_docket(published: Table, number: OldNumber, links: [OldNumber]) -> Doc
   }
 }
 
-fn place_waiting(published: Table, grouping: Grouping) -> Table {
-  group_numbers = published_numbers(published, grouping)
+fn place_waiting(published: Table, grouping: Grouping, group_numbers: GroupNumbers) -> Table {
+  proved require grouping.is_valid() and keeps_numbers_whole(grouping, published)
+  proved require lists_each_group(group_numbers, published, grouping)
+
+  claim is_built_on(result, published)
+  claim keeps_numbers_whole(grouping, result)
+  claim every former: OldNumber {
+    if result.has(former) { grouping.positions.has(former) }
+  }
+
+  claim every at in 0..grouping.records.size {
+    is_settled(result, published, grouping, group_numbers, at)
+  }
+
   var table = published.successor()
   for at, record in grouping.records {
+    invariant is_built_on(table, published)
+    invariant keeps_numbers_whole(grouping, table)
+    invariant every former: OldNumber {
+      if table.has(former) { grouping.positions.has(former) }
+    }
+
+    invariant every later in grouping.records[at..] {
+      published.has_placed(later.number) or not table.has(later.number)
+    }
+
+    invariant every done in 0..at { is_settled(table, published, grouping, group_numbers, done) }
+
     if published.has_placed(record.number) { continue }
 
-    head = grouping.records[grouping.heads[at]]
-    match (record.status, head.status) {
-      (:faulty(fault), _) => table.add_unplaced(record.number, :faulty(fault), none)
-      (:sound(filing), :faulty(_)) => {
-        table.add_unplaced(record.number, :consolidated_with(head.number), filing.date)
+    head_at = grouping.heads[at]
+    spec before = table
+    place(edit table, record, grouping.records[head_at], group_numbers.get(head_at))
+    prove head_of(grouping, record.number) == head_at
+    prove every other: OldNumber {
+      if other != record.number and share_a_number(record.number, other, table) {
+        head_of(grouping, other) == head_at
       }
-      (:sound(filing), :sound(_)) => {
-        case = Case { number: record.number, filed: filing.date, edition: table.edition }
-        if group_numbers.get(grouping.heads[at]) is some(numbers) {
-          if numbers.value is [merged] {
-            table.add_member(case, merged)
-          } else {
-            table.add_unplaced(record.number, :in_conflict(numbers), filing.date)
-          }
-        } else if grouping.heads[at] == at {
-          _ = table.add_lead(case, filing.year, filing.case_type)
-        } else {
-          merged = table.resolve(:former(head.number)) else panic("a lead is placed first")
-          table.add_member(case, merged)
-        }
+    } by {
+      if group_numbers.get(head_at) is some(numbers) {
+        prove is_in_group(numbers.value[0], published, grouping, head_at)
+        prove published.entry(numbers.value[0]) is some(entry)
+          and share_a_number(entry.lead, other, before)
+      } else {
+        prove share_a_number(grouping.records[head_at].number, other, before)
       }
     }
   }
@@ -84,9 +275,159 @@ fn place_waiting(published: Table, grouping: Grouping) -> Table {
   table
 }
 
+// `numbers` are the published numbers in the record's group, if it has any.
+fn place(edit table: Table, record: Record, head: Record, numbers: Frozen<List<NewNumber>>?) {
+  proved require not table.has(record.number)
+  proved require if numbers is some(all) {
+    every number in all.value { table.entry(number) is not none }
+  }
+
+  claim table.division == old table.division and table.edition == old table.edition
+  claim table.former_divisions == old table.former_divisions
+  claim every number: NewNumber {
+    if (old table).entry(number) is not none { table.entry(number) is not none }
+  }
+
+  claim every other: OldNumber {
+    other == record.number
+      or (table.places_alike(old table, other)
+        and identical(table.unplaced.get(other), (old table).unplaced.get(other)))
+  }
+
+  claim follows_rules(table, record, head, numbers)
+  claim if numbers is none and record.number == head.number {
+    if table.resolve(:former(record.number)) is some(merged) { (old table).entry(merged) is none }
+  }
+
+  match (record.status, head.status) {
+    (:faulty(fault), _) => table.add_unplaced(record.number, :faulty(fault), none)
+    (:sound(filing), :faulty(_)) => {
+      table.add_unplaced(record.number, :consolidated_with(head.number), filing.date)
+    }
+    (:sound(filing), :sound(_)) => {
+      case = Case { number: record.number, filed: filing.date, edition: table.edition }
+      if numbers is some(all) {
+        if all.value is [merged] {
+          table.add_member(case, merged)
+        } else {
+          table.add_unplaced(record.number, :in_conflict(all), filing.date)
+        }
+      } else if record.number == head.number {
+        _ = table.add_lead(case, filing.year, filing.case_type)
+      } else {
+        merged = table.resolve(:former(head.number)) else panic("a lead is placed first")
+        table.add_member(case, merged)
+      }
+    }
+  }
+}
+
+spec fn follows_rules(
+  table: Table,
+  record: Record,
+  head: Record,
+  numbers: Frozen<List<NewNumber>>?,
+) -> Bool {
+  reason = table.unplaced.get(record.number)
+  match (record.status, head.status) {
+    (:faulty(fault), _) => reason is some(:faulty(given)) and given == fault
+    (:sound(_), :faulty(_)) => reason is some(:consolidated_with(other)) and other == head.number
+    (:sound(filing), :sound(_)) => if numbers is some(all) and all.value.size != 1 {
+      reason is some(:in_conflict(named)) and named.value == all.value
+    } else {
+      table.resolve(:former(record.number)) is some(merged)
+        and table.case(record.number)
+          == Case { number: record.number, filed: filing.date, edition: table.edition }
+        and if numbers is some(all) {
+          merged == all.value[0]
+        } else {
+          table.resolve(:former(head.number)) == merged
+        }
+    }
+  }
+}
+
+spec fn is_built_on(table: Table, published: Table) -> Bool {
+  table.division == published.division
+    and table.former_divisions == published.former_divisions
+    and table.edition == published.edition + 1
+    and (every former: OldNumber {
+      if published.has_placed(former) { table.places_alike(published, former) }
+    })
+    and every number: NewNumber {
+      if published.entry(number) is not none { table.entry(number) is not none }
+    }
+}
+
+// Cases that share a new number are in one group.
+spec fn keeps_numbers_whole(grouping: Grouping, table: Table) -> Bool {
+  every a: OldNumber {
+    every b: OldNumber {
+      if share_a_number(a, b, table) {
+        head_of(grouping, a) is some(head) and head_of(grouping, b) == head
+      }
+    }
+  }
+}
+
+spec fn head_of(grouping: Grouping, number: OldNumber) -> Size? {
+  if grouping.positions.get(number) is some(at) { grouping.heads.get(at) } else { none }
+}
+
+spec fn is_settled(
+  table: Table,
+  published: Table,
+  grouping: Grouping,
+  group_numbers: GroupNumbers,
+  at: Size,
+) -> Bool {
+  record = grouping.records[at]
+  head_at = grouping.heads[at]
+  published.has_placed(record.number)
+    or follows_rules(table, record, grouping.records[head_at], group_numbers.get(head_at))
+}
+
+spec fn is_in_group(number: NewNumber, published: Table, grouping: Grouping, head: Size) -> Bool {
+  published.entry(number) is some(entry) and head_of(grouping, entry.lead) == head
+}
+
+spec fn lists_each_group(
+  group_numbers: GroupNumbers,
+  published: Table,
+  grouping: Grouping,
+) -> Bool {
+  (every _, numbers in group_numbers {
+    numbers.value.size > 0 and numbers.value.all_distinct(number => number)
+  })
+    and every head: Size {
+      every number: NewNumber {
+        (group_numbers.get(head) is some(numbers) and numbers.value.has(number))
+          == is_in_group(number, published, grouping, head)
+      }
+    }
+}
+
 fn published_numbers(published: Table, grouping: Grouping) -> GroupNumbers {
+  proved require grouping.is_valid()
+
+  claim lists_each_group(result, published, grouping)
+
   var by_head = Map<Size, List<NewNumber>>()
   for at, record in grouping.records {
+    invariant every _, numbers in by_head {
+      numbers.size > 0 and numbers.all_distinct(number => number)
+    }
+
+    invariant every head: Size {
+      every number: NewNumber {
+        (by_head.get(head) is some(numbers) and numbers.has(number))
+          == (is_in_group(number, published, grouping, head)
+            and published.entry(number) is some(entry)
+            and grouping.positions.get(entry.lead) is some(done)
+            and done < at)
+      }
+    }
+
     // Each number has one lead, so it's only added once.
     if published.resolve(:former(record.number)) is some(merged)
         and published.entry(merged)?.lead == record.number {
@@ -101,6 +442,10 @@ fn published_numbers(published: Table, grouping: Grouping) -> GroupNumbers {
 
 // The reasons are compared as they're saved, or a long conflict would be compared once for each.
 fn has_same_report(a: Table, b: Table) -> Bool {
+  claim if result {
+    every former: OldNumber { a.unplaced.has(former) == b.unplaced.has(former) }
+  }
+
   a.conflicts == b.conflicts
     and a.unplaced.map((number, reason) => (number, saved_reason(reason)))
       == b.unplaced.map((number, reason) => (number, saved_reason(reason)))

@@ -5,6 +5,7 @@ import time
 import ./dockets { Fault }
 import ./numbers {
   CaseType, DivisionCode, Merger, NewNumber, OldNumber, Year, filing_order, plain_spelling,
+  reads_as_new,
 }
 
 // A docket number from before the merger, or from after it.
@@ -231,6 +232,13 @@ internal fn Table.has(self, former: OldNumber) -> Bool {
   @has_placed(former) or @unplaced.has(former)
 }
 
+// So `look_up` never takes an old number for a new one.
+internal spec fn Table.has_none_that_reads_as_new(self) -> Bool {
+  every former: OldNumber {
+    if @has(former) { not reads_as_new(former, @division) }
+  }
+}
+
 pub fn Table.entry(self, number: NewNumber) -> read Entry? {
   @entries.get(try @entries.find(number))
 }
@@ -245,10 +253,8 @@ pub fn Table.members(self, number: NewNumber) -> List<OldNumber> {
   claim result.all_distinct(former => former)
 
   id = @entries.find(number) else return []
-  lead = @entries.at(id).lead
-  var members = @links.members_of(id).map(member => @cases.at(member))
-  members.sort_by(case => (case.number != lead, filing_order(case.number, case.filed)))
-  members.map(case => case.number)
+  members = @in_filing_order(@links.members_of(id), first: @entries.at(id).lead)
+  members.map(member => @cases.at(member).number)
 }
 
 // Returns a row for each old number that was placed, in filing order.
@@ -256,6 +262,10 @@ pub fn Table.rows(self) -> List<Row> {
   claim every row in result { @resolve(:former(row.former)) == row.merged }
   claim every former: OldNumber {
     @resolve(:former(former)) is none or any row in result { row.former == former }
+  }
+
+  claim every row in result {
+    @case(row.former) is some(case) and case.filed == row.filed and case.edition == row.edition
   }
 
   // No old number has two rows, and no new number has two leads or none.
@@ -271,14 +281,11 @@ pub fn Table.rows(self) -> List<Row> {
     any lead in result { lead.is_lead and lead.merged == row.merged }
   }
 
-  var rows = @cases.by_id.ids().map(id => {
+  @in_filing_order(@cases.by_id.ids()).map(id => {
     Case { number: former, filed, edition } = @cases.at(id)
     entry = @entries.at(@links.owner_of(id) else panic("every case has an entry"))
     Row { former, merged: entry.number, is_lead: entry.lead == former, filed, edition }
   })
-
-  rows.sort_by(row => filing_order(row.former, row.filed))
-  rows
 }
 
 // Returns the old numbers that this edition placed, in filing order, so that notices can be sent.
@@ -286,10 +293,28 @@ pub fn Table.newly_placed(self) -> List<OldNumber> {
   claim every former: OldNumber { result.has(former) == (@case(former)?.edition == @edition) }
   claim result.all_distinct(former => former)
 
-  var placed = @cases.by_id.ids().map(id => @cases.at(id))
-  placed.retain(case => case.edition == @edition)
-  placed.sort_by(case => filing_order(case.number, case.filed))
-  placed.map(case => case.number)
+  placed = @in_filing_order(@cases.by_id.ids().filter(id => @cases.at(id).edition == @edition))
+  prove every id in placed { @cases.has(id) and @cases.at(id).edition == @edition }
+  prove every former: OldNumber {
+    if @cases.find(former) is some(id) and @cases.at(id).edition == @edition { placed.has(id) }
+  }
+
+  prove placed.all_distinct(id => id)
+  placed.map(id => @cases.at(id).number)
+}
+
+// Sorts cases by their dates when they were placed, but with any that's `first` ahead of the rest.
+fn Table.in_filing_order(self, ids: [Id<Case>], first: OldNumber? = none) -> List<Id<Case>> {
+  proved require every id in ids { @cases.has(id) }
+
+  claim every id in result { ids.has(id) }
+  claim every id in ids { result.has(id) }
+  claim if ids.all_distinct(id => id) { result.all_distinct(id => id) }
+
+  ids.sorted_by(id => {
+    case = @cases.at(id)
+    (case.number != first, filing_order(case.number, case.filed))
+  })
 }
 
 // Returns a line for each number that couldn't be placed, with the reason, and then one for each
@@ -306,7 +331,10 @@ pub fn Table.report(self) -> Text {
 
 internal fn Table.empty(merger: Merger, edition: Edition = 1) -> Table {
   claim result.is_of(merger) and result.edition == edition and result.unplaced.is_empty()
-  claim every former: OldNumber { result.resolve(:former(former)) is none }
+  claim every former: OldNumber {
+    result.resolve(:former(former)) is none and result.case(former) is none
+  }
+
   claim every number: NewNumber { result.entry(number) is none }
 
   // They're sorted, so that naming them the other way round doesn't make a different table.
@@ -323,9 +351,12 @@ internal spec fn Table.is_of(self, merger: Merger) -> Bool {
 
 // Returns the start of the next edition, which has the same cases and an empty report.
 internal fn Table.successor(self) -> Table {
-  var by_spelling = Map<Text, List<OldNumber>>()
-  for id in @cases.by_id.ids() { add_spelling(edit by_spelling, @cases.at(id).number) }
+  claim result.division == @division and result.former_divisions == @former_divisions
+  claim result.edition == @edition + 1 and result.unplaced.is_empty()
+  claim every former: OldNumber { result.places_alike(self, former) }
+  claim every number: NewNumber { result.entry(number) == @entry(number) }
 
+  by_spelling = index_by_spelling(@cases.by_id.ids().map(id => @cases.at(id).number))
   Table {
     ..self,
     edition: @edition + 1,
@@ -413,6 +444,31 @@ internal fn Table.set_conflicts(edit self, take conflicts: List<List<NewNumber>>
   for edit numbers in conflicts { numbers.sort_by(number => number.order()) }
   conflicts.sort_by(numbers => numbers[0].order())
   @conflicts = conflicts
+}
+
+fn index_by_spelling(formers: [OldNumber]) -> Map<Text, List<OldNumber>> {
+  proved require formers.all_distinct(former => former)
+
+  claim is_index_of(result, formers)
+
+  var by_spelling = Map<Text, List<OldNumber>>()
+  for at, former in formers {
+    invariant is_index_of(by_spelling, formers[..at])
+
+    add_spelling(edit by_spelling, former)
+  }
+
+  by_spelling
+}
+
+spec fn is_index_of(by_spelling: Map<Text, List<OldNumber>>, formers: [OldNumber]) -> Bool {
+  (every _, numbers in by_spelling { numbers.size > 0 and numbers.all_distinct(former => former) })
+    and every spelling: Text {
+      every former: OldNumber {
+        is_under(by_spelling, spelling, former)
+          == (formers.has(former) and plain_spelling(former.printed) == spelling)
+      }
+    }
 }
 
 fn add_spelling(edit by_spelling: Map<Text, List<OldNumber>>, number: OldNumber) {
