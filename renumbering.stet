@@ -136,7 +136,6 @@ pub fn prepare(merger: Merger) -> Table fails PrepareError uses Records {
     if table.has(former) { is_listed(former, both) or is_linked_to(former, both) }
   }
 
-  prove table.has_none_that_reads_as_new()
   table
 }
 

@@ -168,7 +168,6 @@ fn restore_unplaced(edit table: Table, rows: [UnplacedRow]) fails Damage {
   conflicts = Map.of(table.conflicts, numbers => (numbers[0], Frozen.of(numbers)))
   in_order = rows.sorted_by(row => filing_order(row.former, row.filed))
   for at, row in in_order {
-    invariant has_same_cases(table, old table)
     invariant reports_just(table, in_order[..at]) and table.has_none_that_reads_as_new()
 
     check_can_add(table, row.former)

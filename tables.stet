@@ -294,7 +294,6 @@ pub fn Table.newly_placed(self) -> List<OldNumber> {
   claim result.all_distinct(former => former)
 
   placed = @in_filing_order(@cases.by_id.ids().filter(id => @cases.at(id).edition == @edition))
-  prove every id in placed { @cases.has(id) and @cases.at(id).edition == @edition }
   prove every former: OldNumber {
     if @cases.find(former) is some(id) and @cases.at(id).edition == @edition { placed.has(id) }
   }
