@@ -36,3 +36,5 @@ None. The owner has settled the earlier ones, and their answers are among the ru
 - A report whose lines only change places has changed, and makes a new edition.
 - It makes no difference to a table which of its two divisions is named first.
 - A saved table's lines may come back in any order. It's also damaged if part of its report is missing or repeated, if it's another code's, or if it breaks a rule above in a way that the table alone shows.
+- A late case with the same text as a placed one makes that text ambiguous from then on. The placed case still resolves as before.
+- A first edition that's prepared again only counts as the same if its dates are too, including those of members and of held-back cases.

@@ -1,5 +1,5 @@
 # Merged Division Renumbering
-A Stet package that builds the table of old and new docket numbers when two court divisions merge. It reads both dockets from the court's records service, numbers the cases by filing date, collapses each consolidated group under its lead, and writes the table back. A new number looks like `CEN-2019-CV-00042`: the merged division's code, the year, the case type and a serial.
+A Stet package that builds the table of old and new docket numbers when two court divisions merge. It reads both dockets from the court's records service, numbers the cases by filing date, collapses each consolidated group under its lead, and writes the table back. A published table can be read again, and supplements add the cases that are repaired or filed later. A new number looks like `CEN-2019-CV-00042`: the merged division's code, the year, the case type and a serial.
 
 ## Using it
 Add it with `stet add DIR court/renumbering`. It needs no grants, since your program reaches the service for it, by providing the `Records` port. demo/main.stet is a whole program with a provider.
@@ -7,33 +7,60 @@ Add it with `stet add DIR court/renumbering`. It needs no grants, since your pro
 ```stet
 import court/renumbering { Merger, Table }
 
-// Publishes the table once every number has a place, since it can't be changed afterward.
+// Publishes the first edition. What's in its report can be placed by a supplement.
 pub fn merge_divisions() -> Table {
   table = renumbering.prepare(Merger { first: "North", second: "South", merged: "CEN" })
-  if table.unplaced.is_empty() { renumbering.publish(table) } else { Console.print(table.report()) }
+  renumbering.publish(table)
+  Console.print(table.report())
+  table
+}
+
+// Publishes the next edition, if anything has changed, and returns the latest.
+pub fn add_late_cases() -> Table {
+  table = renumbering.prepare_supplement("CEN")
+  renumbering.publish(table)
   table
 }
 ```
 
 | Call | What it does |
 |-|-|
-| `prepare(merger)` | Reads both dockets and returns the table. It writes nothing. |
-| `publish(table)` | Writes the table to the service. It's safe to try again. |
+| `prepare(merger)` | Reads both dockets and returns the first edition. It writes nothing. |
+| `read_back(code)` | Returns the latest published edition, without reading dockets. It fails if there's none, or it can't be read, or it's damaged. |
+| `prepare_supplement(code)` | Returns the next edition, from the published one and the current dockets. If neither the rows nor the report would change, that's the published edition itself. It writes nothing. |
+| `publish(table)` | Saves an edition over the one that it was made from. It's safe to try again. After `:has_other_table`, prepare a fresh supplement. |
 | `table.resolve(number)` | Gives the new number for `:former(old_number)` or `:merged(new_number)`, or none. |
 | `table.look_up(text)` | Finds a number by its text alone: `:found`, `:ambiguous`, `:unplaced` or `:unknown`. |
 | `table.entry(new_number)` | Gives the lead case and its filing date. |
 | `table.members(new_number)` | Lists the old numbers that resolve to it, lead first. |
-| `table.rows()` | Lists what `publish` writes. |
+| `table.rows()` | Lists each placed number, with its filing date when it was placed and the edition that placed it. |
+| `table.edition`, `table.newly_placed()` | The edition, from 1, and the old numbers that it placed. An edition that's returned again lists the same ones, so send notices once for each. |
 | `table.unplaced`, `table.report()` | The numbers that couldn't be placed, with reasons, as a Map or as text. |
+| `table.conflicts` | The published numbers of each group that has several. Each conflict is also a line at the report's end. |
 | `number.text()`, `NewNumber.parse(text)` | Print and read a new number. |
+
+### Supplements
+A placed case keeps its number and its published details, even if its docket is now different, faulty or gone. Its current links count, and cases that share a new number count as linked. Every other listed or linked number is *waiting*.
+
+| A group with | Its waiting numbers |
+|-|-|
+| a fault in a waiting number | are all reported. |
+| no published number | take the next serial in their lead's year and case type, even if they were filed before published cases. |
+| one published number | join it. The earliest becomes the lead if it was filed on an earlier day, and the number stays. |
+| several published numbers | are reported. The group is a *conflict*, even with nobody waiting, and each number keeps its cases. |
+
+### Your provider
+It has to keep every field of a `SavedTable`, and give its lists back whole, in any order. Store the three counts as they're given, and don't work them out from the lists, since they're what shows a lost row. It has to check the latest edition and save the next in one step, as the comment on `write_table` says.
 
 ### Limits
 - A link has to spell the division and the number exactly as the docket does. A link to `cv-7` doesn't reach `CV-7`, which is numbered without it.
 - Different characters that look alike still differ. A non-breaking hyphen isn't `-`, and a Cyrillic С isn't C. A case type with one has its own sequence, and looking up the usual text misses an old number with one, and may find the other division's case.
 - Any filing date is believed, so your provider has to pass a placeholder such as 0001-01-01 as no date. Otherwise that case becomes a lead, and comes first in its sequence.
+- A number or a link that reads as a new number stops `prepare`, and stops every supplement until its docket is corrected. So links have to use old numbers, even after the merger.
+- Each number that waits on a conflict names all of that conflict's numbers, so the text of `report()` grows with the two multiplied. The table and its saved form don't.
 
 ## Testing your own program
-A test that says `with renumbering` gets an empty stand-in service. `Records.load` gives it dockets, `Records.add_division` adds a division with none, and `Records.saved_rows` shows what was written.
+A test that says `with renumbering` gets an empty stand-in service. `Records.load` gives it dockets, `Records.replace_dockets` replaces a division's, and `Records.add_division` adds a division with none. It keeps editions as the real service must, and `Records.saved_table` and `Records.saved_rows` show the latest.
 
 ```stet
 import court/renumbering { Docket, OldNumber, Records }
@@ -60,6 +87,19 @@ test "an old number leads to the new one" with renumbering {
 - `look_up` never answers the text of an old number with some other case. Unless the text is one of the table's new numbers, it weighs every old number with that spelling, and says `:found` exactly when there are some and they all resolve to one new number.
 - `members` lists just the old numbers that resolve to a new one, each once.
 
+In every edition, whether it was prepared or read back:
+- No old number is both placed and reported, and the serials in each year and case type have no gap or repeat.
+- Each new number has one lead, and none of its cases was filed earlier, by the dates when they were placed.
+- What's said above of `look_up`, `members` and resolving a new number holds, and `newly_placed` lists just the numbers that this edition placed, each once.
+
+`prepare_supplement` writes nothing, and builds on the edition that it read and every docket in the service's answers for its two divisions. It fails exactly when reading back fails, or for one of `prepare`'s causes. It returns the published edition or the next one, in which:
+- Every published old number has the same new number, date and edition, and no new number is withdrawn.
+- Every listed or linked number resolves or is reported, and there are no others but the published ones.
+- Cases never share a number unless a chain of links and published numbers joins them.
+- A newly placed case has no fault, has its docket's date, and resolves like every case that it's linked with.
+
+`read_back` writes nothing and reads no dockets. If it returns a table, that has the code that was asked for, the edition in the service's answer, and just its rows and unplaced numbers. If what `publish` wrote reads back at all, it has the same edition, new numbers, leads, dates and unplaced numbers.
+
 `publish` makes one write, with one row for each placed number. The rows agree with `resolve`, and just the lead of each group has `is_lead`. It succeeds exactly when the service says that it saved them.
 
 Spaces around a case type are ignored, and a number or a case type of only spaces is blank, which is a fault. That covers ASCII's spaces, tabs and line breaks.
@@ -67,15 +107,17 @@ Spaces around a case type are ignored, and a number or a case type of only space
 Printing a new number and parsing the text gives the same number.
 
 ## Where the proofs stop
-- They start at your provider's answers and end at the rows that it's handed. It has to return a division's whole docket, save what it says it saved, and keep a published table from being replaced.
+- They start at your provider's answers and end at the table that it's handed. It has to return a division's whole docket, save what it says it saved, give back the latest edition, and save an edition only over the one before it.
 - They cover the calls that return. `resolve` and `look_up` are also proved not to panic. Elsewhere, some indexes, sums and lookups are checked at run time, and would panic rather than give a wrong table.
 - They assume the claims of Stet's own libraries, and that memory doesn't run out.
 
 ## What's only tested
 - How a tie in filing date is broken, and the order of `rows` and `members`. These are compared with a plain model, on generated dockets.
+- In a supplement: that a waiting case is placed whenever the rules allow, which serial a new group takes, the reasons and the conflicts, and when the edition stays the same. These are compared with a plain model, on generated runs of editions.
+- That an undamaged table does read back, with the same report, conflicts and order, and that each kind of damage is refused. Damage that leaves a consistent table, such as a changed letter in an old number, isn't noticed.
 - Which other texts count as one spelling or as blank, and which read as a new number other than in its printed form. The proofs about case types, faults, `look_up` and `prepare` take these as the code has them. Apart from the spaces above, it's only proved that text made of ASCII letters, digits and punctuation is just put in capitals.
 - That `look_up` finds a new number by its printed text.
-- That `report` has one line for each number in `unplaced`.
-- The wording of the report and of failures, and which reason `prepare` gives when it fails.
+- That `report` has one line for each number in `unplaced`, and for each conflict.
+- The wording of the report and of failures, and which reason a call gives when it fails.
 - The stand-in service, including two clerks who publish at once.
-- That an importer can't make or change a table by hand (test/misuse.sh), and that half a million dockets come out right (test/large.sh).
+- That an importer can't make or change a table by hand (test/misuse.sh), and that half a million dockets come out right, in a first edition and a supplement (test/large.sh).

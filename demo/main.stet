@@ -3,8 +3,9 @@
 import renumbering { Docket, Merger, OldNumber, Records, SavedTable, Table }
 import time
 
-// A real provider would call the court's service. This one has its dockets built in.
-type SampleCourt {}
+// A real provider would call the court's service. This one has its dockets built in, and keeps the
+// latest edition in memory.
+type SampleCourt { latest: SavedTable? = none }
 
 SampleCourt is Records {
   fn read_dockets(self, division: Str) -> Records.read_dockets {
@@ -12,9 +13,14 @@ SampleCourt is Records {
     if listed.is_empty() { :unknown_division } else { :found(listed) }
   }
 
-  fn read_table(self, _division: Str) -> Records.read_table { :not_published }
+  fn read_table(self, _division: Str) -> Records.read_table {
+    :found(@latest else return :not_published)
+  }
 
-  fn write_table(self, table: SavedTable) -> Records.write_table {
+  fn write_table(edit self, table: SavedTable) -> Records.write_table {
+    if @latest == table { return :saved }
+    if (@latest?.edition else 0) != table.edition - 1 { return :has_other_table }
+    @latest = table
     for row in table.rows {
       Console.print("{row.former} -> {row.merged}{if row.is_lead { "" } else { ", consolidated" }}")
     }
@@ -53,9 +59,12 @@ fn main() {
     table = renumbering.prepare(Merger { first: "North", second: "South", merged: "CEN" })
     Console.print("Not placed:\n{table.report()}")
 
-    // A court would clear the report first, since a published table can't be changed.
+    // A supplement can place what's in the report, once its dockets are repaired.
     renumbering.publish(table)
     Console.print("")
-    for printed in ["CV-19-40", "CV-19-12", "CV-19-93"] { Console.print(letter(table, printed)) }
+    published = renumbering.read_back("CEN")
+    for printed in ["CV-19-40", "CV-19-12", "CV-19-93"] {
+      Console.print(letter(published, printed))
+    }
   }
 }
