@@ -66,9 +66,14 @@ pub fn NewNumber.parse(text: Str) -> NewNumber? {
   }
 }
 
-pub fn looks_new(number: OldNumber, code: DivisionCode) -> Bool {
-  NewNumber.parse(plain_spelling(number.printed))?.division == code
+// Returns the new number with this code that the text reads as, whatever division it's said to be
+// in.
+pub fn as_new(number: OldNumber, code: DivisionCode) -> NewNumber? {
+  merged = try NewNumber.parse(plain_spelling(number.printed))
+  if merged.division == code { merged } else { none }
 }
+
+pub fn looks_new(number: OldNumber, code: DivisionCode) -> Bool { as_new(number, code) is not none }
 
 pub spec fn reads_as_new(number: OldNumber, code: DivisionCode) -> Bool {
   NewNumber.parse(plain_spelling(number.printed)) is some(merged) and merged.division == code

@@ -5,6 +5,7 @@ pub module
 
 import ./assignment { assign_numbers }
 import ./dockets { is_linked_to, is_listed }
+import ./links { with_old_links }
 import ./numbers { looks_new, reads_as_new }
 import ./saving { restore, saved_form }
 import ./supplement { next_edition }
@@ -129,6 +130,7 @@ pub fn prepare(merger: Merger) -> Table fails PrepareError uses Records {
   }
 
   both = read_both(merger)
+  if first_that_looks_new(both, merger.merged) is some(number) { fail :code_in_use(number) }
   table = assign_numbers(merger, both)
 
   // So `look_up` never takes an old number for a new one.
@@ -177,7 +179,8 @@ pub fn prepare_supplement(code: DivisionCode) -> Table fails ReadError | Prepare
 
   published = read_back(code)
   (first, second) = published.former_divisions
-  both = read_both(Merger { first, second, merged: code })
+  both = with_old_links(published, read_both(Merger { first, second, merged: code }))
+  if first_that_looks_new(both, code) is some(number) { fail :code_in_use(number) }
   table = next_edition(published, both)
   prove table.has_none_that_reads_as_new()
   table
@@ -242,18 +245,8 @@ pub fn read_back(code: DivisionCode) -> Table fails ReadError uses Records {
 }
 
 fn read_both(merger: Merger) -> List<Docket> fails PrepareError {
-  claim if succeeds {
-    every former: OldNumber {
-      if is_listed(former, result) or is_linked_to(former, result) {
-        not reads_as_new(former, merger.merged)
-      }
-    }
-  }
-
   if merger.first == merger.second { fail :same_division }
-  both = read_division(merger.first) + read_division(merger.second)
-  if first_that_looks_new(both, merger.merged) is some(number) { fail :code_in_use(number) }
-  both
+  read_division(merger.first) + read_division(merger.second)
 }
 
 fn read_division(division: Str) -> List<Docket> fails PrepareError {

@@ -162,9 +162,84 @@ test "a supplement fails wherever reading back or preparing would, and writes no
   expect prepare_supplement("CEN") fails :unknown_division("North")
   Records.read_dockets.answer_next(each(:failed("down"), :found([undated(south("S2"))])))
   expect prepare_supplement("CEN") fails :not_read("North", _)
-  amend(civil(north("N1"), "2019-03-01", [south("CEN-2019-CV-00002")]))
+  Records.load([civil(south("CEN-2019-CV-00002"), "2019-07-01")])
   expect prepare_supplement("CEN") fails :code_in_use(_)
   expect Records.write_table.calls.size == 1
+}
+
+fn cen(serial: Str) -> OldNumber {
+  OldNumber { division: "CEN", printed: "CEN-2019-CV-{serial}" }
+}
+
+test "a case joins the new number that its link gives" {
+  _ = publish_first()
+  Records.load([civil(north("N3"), "2019-07-01", [cen("00001")]), civil(north("N4"), "2019-07-02")])
+  table = prepare_supplement("CEN")
+  expect table.edition == 2 and report_lines(table) == [no_date]
+  expect row_texts(table)[3..] == ["N3 00001", "N4 00003 lead"]
+  expect table.members(cv(1)) == [north("N1"), north("N3")]
+  expect table.resolve(:former(cen("00001"))) is none
+  publish(table)
+  expect_same_answers(prepare_supplement("CEN"), table)
+}
+
+test "a link's new number is read as it's looked up, in any division, and may get a new lead" {
+  _ = publish_first()
+  link = OldNumber {
+    division: each("North", "South", "CEN", "East", ""),
+    printed: each(" cen-2019-cv-2 ", "CEN-2019-CV-0000002", "\u{feff}CEN-2019-C\u{ad}V-02\u{a0}"),
+  }
+
+  Records.load([civil(south("S3"), "2019-04-01", [link])])
+  table = prepare_supplement("CEN")
+  expect table.resolve(:former(south("S3"))) == cv(2) and report_lines(table) == [no_date]
+  expect table.members(cv(2)) == [south("S3"), south("S1"), north("N2")]
+  expect table.entry(cv(2))?.lead == south("S3")
+}
+
+test "a link to a new number can make a conflict" {
+  _ = publish_first()
+  Records.load([civil(south("S3"), "2019-07-01", [cen("00001"), north("N2")])])
+  table = prepare_supplement("CEN")
+  expect table.edition == 2 and table.newly_placed().is_empty()
+  expect table.conflicts == [[cv(1), cv(2)]]
+  expect report_lines(table)
+    == [no_date, "S3 (South): its group has several published numbers: 00001, 00002", conflict]
+}
+
+test "a placed case's link to a new number counts, and changes nothing if that's its own" {
+  first = publish_first()
+  amend(civil(north("N1"), "2019-03-01", [cen("00002")]))
+  table = prepare_supplement("CEN")
+  expect table.edition == 2 and table.conflicts == [[cv(1), cv(2)]]
+  expect table.unplaced.keys() == [south("S2")]
+
+  amend(civil(north("N1"), "2019-03-01", [cen("00001")]))
+  expect_same_answers(prepare_supplement("CEN"), first)
+}
+
+test "a faulty docket joins its link's new number once it's repaired, even if the lead is gone" {
+  first = publish_first()
+  amend(undated(south("S2"), [cen("00001")]))
+  expect_same_answers(prepare_supplement("CEN"), first)
+
+  amend(civil(south("S2"), "2019-08-01", [cen("00001")]))
+  Records.replace_dockets("North", [civil(north("N2"), "2019-06-01", [south("S1")])])
+  table = prepare_supplement("CEN")
+  expect table.edition == 2 and table.report() == ""
+  expect row_texts(table) == ["N1 00001 lead", "S1 00002 lead", "N2 00002", "S2 00001"]
+}
+
+test "a link with another court's code is an old number" {
+  _ = publish_first()
+  Records.load([civil(north("N3"), "2019-07-01", [north("MID-2019-CV-00001")])])
+  table = prepare_supplement("CEN")
+  expect table.edition == 2 and table.newly_placed().is_empty()
+  expect report_lines(table) == [
+    "MID-2019-CV-00001 (North): a consolidation link names it, but it's on neither docket",
+    no_date,
+    "N3 (North): it's consolidated with MID-2019-CV-00001 (North), which couldn't be placed",
+  ]
 }
 
 // Both are edition 2. The first has N3 as 00003, and the second has S3 there.
