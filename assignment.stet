@@ -78,7 +78,7 @@ spec fn is_true_reason(number: OldNumber, reason: Reason, table: Table, dockets:
       and every side: Set<OldNumber> {
         if no_link_leaves(side, dockets) { side.has(other) == side.has(number) }
       }
-    :in_conflict(_) => false  // A first edition has no published numbers to conflict.
+    :stray_link(_, _) | :in_conflict(_) => false  // Only a supplement has published numbers.
   }
 }
 

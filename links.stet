@@ -2,20 +2,39 @@
 // before it does anything else, so that the same rules apply to both kinds.
 
 import ./dockets { Docket }
-import ./numbers { OldNumber, as_new }
+import ./numbers { NewNumber, OldNumber, as_new }
 import ./tables { Table }
 
-// Returns the dockets with each link to a published new number made a link to its lead.
-pub fn with_old_links(published: Table, take dockets: List<Docket>) -> List<Docket> {
+// A link on a docket to a new number that the published edition doesn't have.
+pub data StrayLink { on: OldNumber, to: NewNumber }
+
+// Dockets whose links all give old numbers, and the stray links that were taken off them.
+pub data Relinked { dockets: List<Docket>, strays: List<StrayLink> }
+
+pub fn relink(published: Table, take dockets: List<Docket>) -> Relinked {
+  strays = dockets.flat_map(docket => stray_links(published, docket))
   for edit docket in dockets {
-    docket.consolidated_with = docket.consolidated_with.map(link => old_link(published, link))
+    docket.consolidated_with =
+      docket.consolidated_with.filter_map(link => old_link(published, link))
   }
 
-  dockets
+  Relinked { dockets, strays }
 }
 
 // Cases that share a new number count as linked, so a link to the lead reaches them all.
-fn old_link(published: Table, link: OldNumber) -> OldNumber {
+fn old_link(published: Table, link: OldNumber) -> OldNumber? {
   merged = as_new(link, published.division) else return link
-  published.entry(merged)?.lead else link
+  published.entry(merged)?.lead
+}
+
+fn stray_links(published: Table, docket: Docket) -> List<StrayLink> {
+  docket.consolidated_with.filter_map(link => {
+    to = try as_new(link, published.division)
+    if published.entry(to) is none { StrayLink { on: docket.number, to } } else { none }
+  })
+}
+
+// Returns a key that doesn't depend on how links are spelled, or how the service lists them.
+pub fn StrayLink.order(self) -> ((Int, Str, Int), Str, Str) {
+  (@to.order(), @on.division[..], @on.printed[..])
 }

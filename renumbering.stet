@@ -5,7 +5,7 @@ pub module
 
 import ./assignment { assign_numbers }
 import ./dockets { is_linked_to, is_listed }
-import ./links { with_old_links }
+import ./links { Relinked, relink }
 import ./numbers { looks_new, reads_as_new }
 import ./saving { restore, saved_form }
 import ./supplement { next_edition }
@@ -154,7 +154,8 @@ pub fn prepare_supplement(code: DivisionCode) -> Table fails ReadError | Prepare
         any Records.read_dockets(b) returned :found(second) {
           read == code
             and published.former_divisions == (a, b)
-            and identical(result, next_edition(published, first + second))
+            and relink(published, first + second) is Relinked { dockets, strays }
+            and identical(result, next_edition(published, dockets, strays))
         }
       }
     }
@@ -179,9 +180,9 @@ pub fn prepare_supplement(code: DivisionCode) -> Table fails ReadError | Prepare
 
   published = read_back(code)
   (first, second) = published.former_divisions
-  both = with_old_links(published, read_both(Merger { first, second, merged: code }))
-  if first_that_looks_new(both, code) is some(number) { fail :code_in_use(number) }
-  table = next_edition(published, both)
+  current = relink(published, read_both(Merger { first, second, merged: code }))
+  if first_that_looks_new(current.dockets, code) is some(number) { fail :code_in_use(number) }
+  table = next_edition(published, current.dockets, current.strays)
   prove table.has_none_that_reads_as_new()
   table
 }

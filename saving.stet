@@ -25,7 +25,11 @@ pub data SavedTable {
 pub data UnplacedRow { former: OldNumber, reason: SavedReason, filed: time.Date? }
 
 // A conflict is named by its first number, so that a long one is only saved once.
-pub type SavedReason = faulty(Fault) | consolidated_with(OldNumber) | in_conflict(first: NewNumber)
+pub type SavedReason =
+  | faulty(Fault)
+  | consolidated_with(OldNumber)
+  | stray_link(on: OldNumber, to: NewNumber)
+  | in_conflict(first: NewNumber)
 
 pub fn saved_form(table: Table) -> SavedTable {
   claim result.division == table.division and result.former_divisions == table.former_divisions
@@ -57,6 +61,7 @@ pub fn saved_reason(reason: Reason) -> SavedReason {
   match reason {
     :faulty(fault) => :faulty(fault)
     :consolidated_with(other) => :consolidated_with(other)
+    :stray_link(on, to) => :stray_link(on, to)
     :in_conflict(numbers) => :in_conflict(numbers.value[0])
   }
 }
@@ -174,6 +179,7 @@ fn restore_unplaced(edit table: Table, rows: [UnplacedRow]) fails Damage {
     reason: Reason = match row.reason {
       :faulty(fault) => :faulty(fault)
       :consolidated_with(other) => :consolidated_with(other)
+      :stray_link(on, to) => :stray_link(on, to)
       :in_conflict(first) => {
         :in_conflict(conflicts.get(first)
           else fail Damage { why: "no conflict begins with {first}" })

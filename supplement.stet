@@ -3,6 +3,7 @@
 
 import ./consolidation { Grouping, Record, group, no_link_leaves }
 import ./dockets { Docket, Fault, has_fault, has_no_fault, is_justified, is_linked_to, is_listed }
+import ./links { StrayLink }
 import ./numbers { NewNumber, OldNumber }
 import ./saving { saved_reason }
 import ./tables { Case, Table }
@@ -10,7 +11,11 @@ import ./tables { Case, Table }
 // The published numbers of each group that has any, by the position of the group's head.
 type GroupNumbers = Map<Size, Frozen<List<NewNumber>>>
 
-pub fn next_edition(published: Table, dockets: [Docket]) -> Table {
+// The stray link that holds back each group that has any, by the position of the group's head.
+type GroupStrays = Map<Size, StrayLink>
+
+// `dockets` and `strays` are what `relink` returned.
+pub fn next_edition(published: Table, dockets: [Docket], strays: [StrayLink]) -> Table {
   claim result.division == published.division
   claim result.former_divisions == published.former_divisions
   claim identical(result, published) or result.edition == published.edition + 1
@@ -62,7 +67,8 @@ pub fn next_edition(published: Table, dockets: [Docket]) -> Table {
   }
 
   grouping = group_with_published(published, dockets)
-  table = place_waiting(published, grouping, published_numbers(published, grouping))
+  group_numbers = published_numbers(published, grouping)
+  table = place_waiting(published, grouping, group_numbers, first_strays(strays, grouping))
   prove every former: OldNumber {
     if grouping.positions.get(former) is some(at) {
       grouping.records[at].number == former
@@ -219,7 +225,12 @@ fn placed_docket(published: Table, number: OldNumber, links: [OldNumber]) -> Doc
   }
 }
 
-fn place_waiting(published: Table, grouping: Grouping, group_numbers: GroupNumbers) -> Table {
+fn place_waiting(
+  published: Table,
+  grouping: Grouping,
+  group_numbers: GroupNumbers,
+  group_strays: GroupStrays,
+) -> Table {
   proved require grouping.is_valid() and keeps_numbers_whole(grouping, published)
   proved require lists_each_group(group_numbers, published, grouping)
 
@@ -230,7 +241,7 @@ fn place_waiting(published: Table, grouping: Grouping, group_numbers: GroupNumbe
   }
 
   claim every at in 0..grouping.records.size {
-    is_settled(result, published, grouping, group_numbers, at)
+    is_settled(result, published, grouping, group_numbers, group_strays, at)
   }
 
   var table = published.successor()
@@ -245,13 +256,16 @@ fn place_waiting(published: Table, grouping: Grouping, group_numbers: GroupNumbe
       published.has_placed(later.number) or not table.has(later.number)
     }
 
-    invariant every done in 0..at { is_settled(table, published, grouping, group_numbers, done) }
+    invariant every done in 0..at {
+      is_settled(table, published, grouping, group_numbers, group_strays, done)
+    }
 
     if published.has_placed(record.number) { continue }
 
     head_at = grouping.heads[at]
     spec before = table
-    place(edit table, record, grouping.records[head_at], group_numbers.get(head_at))
+    head = grouping.records[head_at]
+    place(edit table, record, head, group_numbers.get(head_at), group_strays.get(head_at))
     prove head_of(grouping, record.number) == head_at
     prove every other: OldNumber {
       if other != record.number and share_a_number(record.number, other, table) {
@@ -275,8 +289,14 @@ fn place_waiting(published: Table, grouping: Grouping, group_numbers: GroupNumbe
   table
 }
 
-// `numbers` are the published numbers in the record's group, if it has any.
-fn place(edit table: Table, record: Record, head: Record, numbers: Frozen<List<NewNumber>>?) {
+// `numbers` are the published numbers in the record's group, and `stray` its stray link, if any.
+fn place(
+  edit table: Table,
+  record: Record,
+  head: Record,
+  numbers: Frozen<List<NewNumber>>?,
+  stray: StrayLink?,
+) {
   proved require not table.has(record.number)
   proved require if numbers is some(all) {
     every number in all.value { table.entry(number) is not none }
@@ -294,7 +314,7 @@ fn place(edit table: Table, record: Record, head: Record, numbers: Frozen<List<N
         and identical(table.unplaced.get(other), (old table).unplaced.get(other)))
   }
 
-  claim follows_rules(table, record, head, numbers)
+  claim follows_rules(table, record, head, numbers, stray)
   claim if numbers is none and record.number == head.number {
     if table.resolve(:former(record.number)) is some(merged) { (old table).entry(merged) is none }
   }
@@ -303,6 +323,9 @@ fn place(edit table: Table, record: Record, head: Record, numbers: Frozen<List<N
     (:faulty(fault), _) => table.add_unplaced(record.number, :faulty(fault), none)
     (:sound(filing), :faulty(_)) => {
       table.add_unplaced(record.number, :consolidated_with(head.number), filing.date)
+    }
+    (:sound(filing), :sound(_)) if stray is some(link) => {
+      table.add_unplaced(record.number, :stray_link(link.on, link.to), filing.date)
     }
     (:sound(filing), :sound(_)) => {
       case = Case { number: record.number, filed: filing.date, edition: table.edition }
@@ -327,11 +350,15 @@ spec fn follows_rules(
   record: Record,
   head: Record,
   numbers: Frozen<List<NewNumber>>?,
+  stray: StrayLink?,
 ) -> Bool {
   reason = table.unplaced.get(record.number)
   match (record.status, head.status) {
     (:faulty(fault), _) => reason is some(:faulty(given)) and given == fault
     (:sound(_), :faulty(_)) => reason is some(:consolidated_with(other)) and other == head.number
+    (:sound(_), :sound(_)) if stray is some(link) => {
+      reason is some(:stray_link(on, to)) and on == link.on and to == link.to
+    }
     (:sound(filing), :sound(_)) => if numbers is some(all) and all.value.size != 1 {
       reason is some(:in_conflict(named)) and named.value == all.value
     } else {
@@ -379,12 +406,14 @@ spec fn is_settled(
   published: Table,
   grouping: Grouping,
   group_numbers: GroupNumbers,
+  group_strays: GroupStrays,
   at: Size,
 ) -> Bool {
   record = grouping.records[at]
   head_at = grouping.heads[at]
+  head = grouping.records[head_at]
   published.has_placed(record.number)
-    or follows_rules(table, record, grouping.records[head_at], group_numbers.get(head_at))
+    or follows_rules(table, record, head, group_numbers.get(head_at), group_strays.get(head_at))
 }
 
 spec fn is_in_group(number: NewNumber, published: Table, grouping: Grouping, head: Size) -> Bool {
@@ -438,6 +467,16 @@ fn published_numbers(published: Table, grouping: Grouping) -> GroupNumbers {
   Map.of_pairs(
     by_head.map((head, numbers) => (head, Frozen.of(numbers.sorted_by(number => number.order()))))
   )
+}
+
+fn first_strays(strays: [StrayLink], grouping: Grouping) -> GroupStrays {
+  var by_head = GroupStrays()
+  for stray in strays.sorted_by(stray => stray.order()) {
+    head = grouping.heads[grouping.positions[stray.on]]
+    if not by_head.has(head) { by_head[head] = stray }
+  }
+
+  by_head
 }
 
 // The reasons are compared as they're saved, or a long conflict would be compared once for each.

@@ -242,6 +242,68 @@ test "a link with another court's code is an old number" {
   ]
 }
 
+test "a link to an unpublished number holds back its group, and no other, until it's corrected" {
+  _ = publish_first()
+  Records.load([
+    civil(north("N3"), "2019-07-01", [each(cen("00099"), south(" cen-2019-cv-99\n"))]),
+    civil(south("S3"), "2019-07-02", [north("N3")]),
+    civil(north("N4"), "2019-07-03"),
+  ])
+
+  second = prepare_supplement("CEN")
+  expect second.edition == 2 and row_texts(second)[3..] == ["N4 00003 lead"]
+  expect report_lines(second) == [
+    no_date,
+    "N3 (North): N3 (North) is linked to 00099, which is in no earlier edition",
+    "S3 (South): N3 (North) is linked to 00099, which is in no earlier edition",
+  ]
+
+  expect second.look_up("CEN-2019-CV-00099") == :unknown
+  publish(second)
+  expect_same_answers(read_back("CEN"), second)
+  expect_same_answers(prepare_supplement("CEN"), second)
+
+  amend(civil(north("N3"), "2019-07-01", [cen("00001")]))
+  expect prepare_supplement("CEN").members(cv(1)) == [north("N1"), north("N3"), south("S3")]
+}
+
+test "a link doesn't reach a number that the same edition gives out, but does in the next" {
+  _ = publish_first()
+  Records.load([civil(north("N3"), "2019-07-02", [cen("00003")]), civil(north("N4"), "2019-07-01")])
+  second = prepare_supplement("CEN")
+  expect second.look_up("N3") == :unplaced(north("N3"), :stray_link(north("N3"), cv(3)))
+  expect second.look_up("CEN-2019-CV-00003") == :found(cv(3))
+  expect second.members(cv(3)) == [north("N4")]
+  publish(second)
+  expect_same_answers(read_back("CEN"), second)
+  expect prepare_supplement("CEN").members(cv(3)) == [north("N4"), north("N3")]
+}
+
+test "placed cases' links to an unpublished number join nothing, and only hold back the waiting" {
+  first = publish_first()
+  amend(civil(north("N1"), "2019-03-01", [cen("00099")]))
+  amend(civil(south("S1"), "2019-05-01", [cen("00099")]))
+  expect_same_answers(prepare_supplement("CEN"), first)
+
+  Records.load([civil(south("S3"), "2019-07-01", [north("N2")])])
+  table = prepare_supplement("CEN")
+  expect table.rows() == first.rows() and table.conflicts.is_empty()
+  expect table.unplaced[south("S3")] == :stray_link(south("S1"), cv(99))
+}
+
+test "the lowest unpublished number is the reason, after a fault and before a conflict" {
+  _ = publish_first()
+  links: List<OldNumber> = [cen("00100"), cen("99"), north("N1"), north("N2")]
+  Records.load([civil(south("S3"), "2019-07-01", each(links, links.reversed()))])
+  table = prepare_supplement("CEN")
+  expect table.unplaced[south("S3")] == :stray_link(south("S3"), cv(99))
+  expect table.conflicts == [[cv(1), cv(2)]]
+
+  amend(undated(south("S2"), [south("S3"), cen("00098")]))
+  expect prepare_supplement("CEN").unplaced.values()
+    == [:faulty(:no_filing_date), :consolidated_with(south("S2"))]
+}
+
 // Both are edition 2. The first has N3 as 00003, and the second has S3 there.
 fn rival_supplements() -> List<Table> {
   Records.load([civil(north("N3"), "2019-08-01")])

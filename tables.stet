@@ -31,11 +31,13 @@ pub data Row {
 }
 
 // Why an old number has no new one. It has a fault itself, or it's consolidated with a number that
-// does, which leaves its group's lead in doubt, or its group has several published numbers. That
-// list may be long, so the group's reasons share it.
+// does, which leaves its group's lead in doubt, or a link in its group gives a new number that no
+// earlier edition has, or its group has several published numbers. That list may be long, so the
+// group's reasons share it.
 pub type Reason =
   | faulty(Fault)
   | consolidated_with(OldNumber)
+  | stray_link(on: OldNumber, to: NewNumber)
   | in_conflict(Frozen<List<NewNumber>>)
 
 pub Reason is Shown {
@@ -43,6 +45,7 @@ pub Reason is Shown {
     match self {
       :faulty(fault) => fault.explanation
       :consolidated_with(other) => "it's consolidated with {other}, which couldn't be placed"
+      :stray_link(on, to) => "{on} is linked to {to}, which is in no earlier edition"
       :in_conflict(numbers) => "its group has several published numbers: {listed(numbers.value)}"
     }
   }
