@@ -50,11 +50,14 @@ pub port Records {
   write_table(table: SavedTable) keeps within forever -> saved | has_other_table | failed(Text)
 }
 
+// For a number that reads as a new one, a first edition fails with :code_in_use, and a supplement
+// with :misnumbered_docket, since the code is in print by then.
 pub type PrepareError =
   | same_division
   | unknown_division(Text)
   | not_read(division: Text, why: Text)
   | code_in_use(OldNumber)
+  | misnumbered_docket(OldNumber)
 
 pub PrepareError is Shown {
   fn text(self) -> Text {
@@ -63,6 +66,7 @@ pub PrepareError is Shown {
       :unknown_division(division) => "the records service has no division called {division}"
       :not_read(division, why) => "couldn't read the dockets of {division}: {why}"
       :code_in_use(number) => "{number} looks like a new number, so choose another division code"
+      :misnumbered_docket(number) => "{number} looks like a new number, so correct its docket"
     }
   }
 }
@@ -161,11 +165,13 @@ pub fn prepare_supplement(code: DivisionCode) -> Table fails ReadError | Prepare
     }
   }
 
-  // It fails just where reading back or preparing would.
+  // It fails just where reading back or preparing would, except that no link stops it.
   claim succeeds == any read_back(_) returned published {
     published.former_divisions.0 != published.former_divisions.1
       and every Records.read_dockets(division) returned answer {
-        answer is :found(listed) and is_usable(listed, division, code)
+        answer is :found(listed) and every docket in listed {
+          docket.number.division == division and not reads_as_new(docket.number, code)
+        }
       }
   }
 
@@ -180,9 +186,13 @@ pub fn prepare_supplement(code: DivisionCode) -> Table fails ReadError | Prepare
 
   published = read_back(code)
   (first, second) = published.former_divisions
-  current = relink(published, read_both(Merger { first, second, merged: code }))
-  if first_that_looks_new(current.dockets, code) is some(number) { fail :code_in_use(number) }
-  table = next_edition(published, current.dockets, current.strays)
+  both = read_both(Merger { first, second, merged: code })
+  if both.first_where(docket => looks_new(docket.number, code)) is some(docket) {
+    fail :misnumbered_docket(docket.number)
+  }
+
+  Relinked { dockets, strays } = relink(published, both)
+  table = next_edition(published, dockets, strays)
   prove table.has_none_that_reads_as_new()
   table
 }

@@ -230,6 +230,8 @@ test "a failure says which division or number it's about, and why" {
   expect "{PrepareError.not_read("North", "down")}" == "couldn't read the dockets of North: down"
   expect "{PrepareError.code_in_use(north("7"))}"
     == "7 (North) looks like a new number, so choose another division code"
+  expect "{PrepareError.misnumbered_docket(north("7"))}"
+    == "7 (North) looks like a new number, so correct its docket"
   expect "{ReadError.not_published}" == "no table has been published for this division"
   expect "{ReadError.table_not_read("down")}" == "couldn't read the published table: down"
   expect "{ReadError.damaged("it's torn")}" == "the published table is damaged: it's torn"

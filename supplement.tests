@@ -163,7 +163,7 @@ test "a supplement fails wherever reading back or preparing would, and writes no
   Records.read_dockets.answer_next(each(:failed("down"), :found([undated(south("S2"))])))
   expect prepare_supplement("CEN") fails :not_read("North", _)
   Records.load([civil(south("CEN-2019-CV-00002"), "2019-07-01")])
-  expect prepare_supplement("CEN") fails :code_in_use(_)
+  expect prepare_supplement("CEN") fails :misnumbered_docket(_)
   expect Records.write_table.calls.size == 1
 }
 
@@ -240,6 +240,16 @@ test "a link with another court's code is an old number" {
     no_date,
     "N3 (North): it's consolidated with MID-2019-CV-00001 (North), which couldn't be placed",
   ]
+}
+
+test "a docket's own number still stops a supplement, and a link still stops a first edition" {
+  _ = publish_first()
+  Records.load([civil(north("N3"), "2019-07-01", [cen("00001")]), civil(north("N4"), "2019-07-02")])
+  expect prepare(merger()) fails :code_in_use(number) and number == cen("00001")
+
+  clash = north(each("CEN-2019-CV-00001", " cen-2019-cv-99"))
+  Records.load([civil(clash, "2019-07-03")])
+  expect prepare_supplement("CEN") fails :misnumbered_docket(named) and named == clash
 }
 
 test "a link to an unpublished number holds back its group, and no other, until it's corrected" {
