@@ -3,7 +3,7 @@
 import random
 import time
 import ./renumbering { Docket, NewNumber, OldNumber, Reason, Records, Row, Table }
-import ./samples { expect_same_answers, merger, north, south }
+import ./samples { cv, expect_same_answers, merger, north, south }
 
 with renumbering
 
@@ -14,26 +14,50 @@ fn number_at(at: Int) -> OldNumber {
   if at % 2 == 0 { north("{5 + at / 2}") } else { south("{5 + at / 2}") }
 }
 
+// The new numbers that a link may give. The later ones are often unpublished.
+fn linkable_numbers() -> List<NewNumber> {
+  [cv(1), cv(2), NewNumber { ..cv(1), year: 2018 }, NewNumber { ..cv(1), case_type: "CR" }, cv(4)]
+}
+
+fn spellings(number: NewNumber) -> List<Text> {
+  [number.text(), " cen-{number.year}-{number.case_type.lower_ascii()}-{number.serial} "]
+}
+
+fn random_link(edit rng: random.Rng, may_be_new: Bool) -> OldNumber {
+  if not may_be_new or rng.below(2) == 0 { return number_at(rng.below(number_count)) }
+  texts = linkable_numbers().flat_map(spellings)
+  division = ["North", "South", "CEN", "East"][rng.below(4)]
+  OldNumber { division, printed: texts[rng.below(texts.size)] }
+}
+
+fn number_given(link: OldNumber) -> NewNumber? {
+  try linkable_numbers().first_where(number => spellings(number).has(link.printed))
+}
+
 // There are few dates and sequences, so that ties are common.
-fn random_docket(edit rng: random.Rng, number: OldNumber) -> Docket {
+fn random_docket(edit rng: random.Rng, number: OldNumber, has_new_links: Bool) -> Docket {
   link_count = [0, 0, 0, 1, 1, 2][rng.below(6)]
   Docket {
     number,
     year: if rng.below(4) == 0 { 2018 } else { 2019 },
     case_type: if rng.below(4) == 0 { "CR" } else { "CV" },
     filed: if rng.below(8) == 0 { none } else { time.Date.of(2019, 6, 1 + rng.below(4)) },
-    consolidated_with: List.filled_by(link_count, _ => number_at(rng.below(number_count))),
+    consolidated_with: List.filled_by(link_count, _ => random_link(edit rng, has_new_links)),
   }
 }
 
 // Some dockets are added, changed or removed.
-fn change(edit rng: random.Rng, edit dockets: List<Docket>) {
+fn change(edit rng: random.Rng, edit dockets: List<Docket>, has_new_links: Bool) {
   for _ in 0..rng.below(9) {
     number = number_at(rng.below(number_count - 1))
     dockets.retain(docket => docket.number != number)
-    if rng.below(6) > 0 { dockets.push(random_docket(edit rng, number)) }
+    if rng.below(6) > 0 { dockets.push(random_docket(edit rng, number, has_new_links)) }
   }
 
+  list(dockets)
+}
+
+fn list(dockets: [Docket]) {
   for division in ["North", "South"] {
     Records.replace_dockets(division, dockets.filter(docket => docket.number.division == division))
   }
@@ -58,8 +82,31 @@ fn date_of(dockets: [Docket], number: OldNumber) -> time.Date? {
   (try dockets.first_where(docket => docket.number == number)).filed
 }
 
+// Returns the docket's number and those that it's linked to. A new number stands for all its cases.
+fn named_by(rows: [Row], docket: Docket) -> List<OldNumber> {
+  [docket.number] + docket.consolidated_with.flat_map(link => {
+    merged = number_given(link) else return [link]
+    rows.filter(row => row.merged == merged).map(row => row.former)
+  })
+}
+
+// Returns the reason that the group's first link to an unpublished number gives, if it has one.
+fn model_stray(rows: [Row], dockets: [Docket], members: Set<OldNumber>) -> Reason? {
+  for number in linkable_numbers().sorted_by(sequence_order) {
+    if rows.any(row => row.merged == number) { continue }
+    for on in members.keys().sorted_by(member => (member.division, member.printed)) {
+      docket = dockets.first_where(docket => docket.number == on) else continue
+      if docket.consolidated_with.any(link => number_given(link) == number) {
+        return :stray_link(on, number)
+      }
+    }
+  }
+
+  none
+}
+
 fn model_group(rows: [Row], dockets: [Docket], number: OldNumber) -> Set<OldNumber> {
-  linked = dockets.map(docket => docket.consolidated_with + [docket.number])
+  linked = dockets.map(docket => named_by(rows, docket))
     + rows.map(row => rows.filter(other => other.merged == row.merged).map(other => other.former))
   var members = Set.of([number])
   loop {
@@ -78,7 +125,7 @@ fn model_numbers(rows: [Row], members: Set<OldNumber>) -> List<NewNumber> {
 }
 
 fn Model.next(self, dockets: [Docket]) -> Model {
-  named = Set.of(dockets.flat_map(docket => docket.consolidated_with + [docket.number])).keys()
+  named = Set.of(dockets.flat_map(docket => named_by(@rows, docket))).keys()
   waiting = named
     .filter(number => not @rows.any(row => row.former == number))
     .sorted_by(number => model_order(number, date_of(dockets, number)))
@@ -97,6 +144,8 @@ fn Model.next(self, dockets: [Docket]) -> Model {
       next.unplaced.push((former, :faulty(:no_filing_date)))
     } else if faulty is some(other) {
       next.unplaced.push((former, :consolidated_with(other)))
+    } else if model_stray(@rows, dockets, members) is some(reason) {
+      next.unplaced.push((former, reason))
     } else if numbers.size > 1 {
       next.unplaced.push((former, :in_conflict(Frozen.of(numbers))))
     } else {
@@ -144,16 +193,18 @@ fn expect_as_modeled(table: Table, model: Model) {
 }
 
 test "each edition matches the model, and reads back in any order" (seed: u64) {
+  has_new_links = each(false, true)
   var rng = random.new(seed), dockets = List<Docket>(), model = Model {}
   for round in 0..5 {
-    change(edit rng, edit dockets)
+    change(edit rng, edit dockets, has_new_links and round > 0)
     table = if round == 0 {
       renumbering.prepare(merger())
     } else {
       renumbering.prepare_supplement("CEN")
     }
 
-    model = model.next(dockets)
+    before = model
+    model = before.next(dockets)
     expect_as_modeled(table, model)
 
     renumbering.publish(table)
@@ -163,6 +214,40 @@ test "each edition matches the model, and reads back in any order" (seed: u64) {
     rng.shuffle(edit saved.conflicts)
     Records.read_table.answer_next(:found(saved))
     expect_same_answers(renumbering.read_back("CEN"), table)
+
+    // On the same dockets, only a link to a number that this edition gave out can change the next.
+    given_out = model.rows.filter(row => not before.rows.any(was => was.merged == row.merged))
+    links = dockets.flat_map(docket => docket.consolidated_with)
+    if given_out.any(row => links.any(link => number_given(link) == row.merged)) {
+      expect_as_modeled(renumbering.prepare_supplement("CEN"), model.next(dockets))
+    } else {
+      expect_same_answers(renumbering.prepare_supplement("CEN"), table)
+    }
+  }
+}
+
+fn linked_to_leads(published: Table, docket: Docket) -> Docket {
+  consolidated_with = docket.consolidated_with.map(link => {
+    if published.look_up(link.printed) is :found(merged) and number_given(link) is not none {
+      published.members(merged)[0]
+    } else {
+      link
+    }
+  })
+
+  Docket { ..docket, consolidated_with }
+}
+
+test "a link to a published new number gives the same edition as one to its lead" (seed: u64) {
+  var rng = random.new(seed), dockets = List<Docket>()
+  change(edit rng, edit dockets, false)
+  renumbering.publish(renumbering.prepare(merger()))
+  for _ in 0..4 {
+    change(edit rng, edit dockets, true)
+    table = renumbering.prepare_supplement("CEN")
+    published = renumbering.read_back("CEN")
+    list(dockets.map(docket => linked_to_leads(published, docket)))
     expect_same_answers(renumbering.prepare_supplement("CEN"), table)
+    renumbering.publish(table)
   }
 }
