@@ -32,6 +32,12 @@ GrowingCourt is Records {
 
 fn number_at(division: Str, at: Int) -> OldNumber { OldNumber { division, printed: "CV-{at}" } }
 
+// Every other link to one of North's cases gives its new number.
+fn link_to_north(at: Int) -> OldNumber {
+  if at % 2 == 0 { return number_at("North", at) }
+  OldNumber { division: "CEN", printed: "CEN-2019-CV-{at + 1}" }
+}
+
 fn north_docket(at: Int) -> Docket {
   Docket {
     number: number_at("North", at),
@@ -45,7 +51,7 @@ fn south_docket(at: Int, is_repaired: Bool) -> Docket {
   var docket = Docket { number: number_at("South", at), year: 2019, case_type: "CV", filed: none }
   if is_repaired {
     docket.filed = time.Date.of(2019, 3, 1)
-    if at >= batch { docket.consolidated_with.push(number_at("North", at)) }
+    if at >= batch { docket.consolidated_with.push(link_to_north(at)) }
     if at > 2 * batch { docket.consolidated_with.push(number_at("South", at - 1)) }
   }
 
