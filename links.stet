@@ -2,7 +2,7 @@
 // before it does anything else, so that the same rules apply to both kinds.
 
 import ./dockets { Docket }
-import ./numbers { NewNumber, OldNumber, as_new }
+import ./numbers { NewNumber, OldNumber, as_new, plain_spelling, reads_as_new }
 import ./tables { Table }
 
 // A link on a docket to a new number that the published edition doesn't have.
@@ -12,13 +12,75 @@ pub data StrayLink { on: OldNumber, to: NewNumber }
 pub data Relinked { dockets: List<Docket>, strays: List<StrayLink> }
 
 pub fn relink(published: Table, take dockets: List<Docket>) -> Relinked {
+  // Only links change, and none is lost or made up.
+  claim result.dockets.size == (old dockets).size
+  claim every at, docket in old dockets { is_relinked(result.dockets[at], docket, published) }
+  claim every stray: StrayLink {
+    result.strays.has(stray) == any docket in old dockets { is_stray_on(docket, stray, published) }
+  }
+
+  claim if published.has_none_that_reads_as_new() {
+    every docket in result.dockets { are_all_old(docket.consolidated_with, published) }
+  }
+
+  // The proofs that compare two calls need the order too.
+  claim every at, docket in old dockets {
+    old_links(published, docket.consolidated_with) returns _
+      and result.dockets[at].consolidated_with == old_links(published, docket.consolidated_with)
+  }
+
   strays = dockets.flat_map(docket => stray_links(published, docket))
+  prove every stray in strays {
+    any docket in dockets { stray_links(published, docket).has(stray) }
+  }
+
   for edit docket in dockets {
-    docket.consolidated_with =
-      docket.consolidated_with.filter_map(link => old_link(published, link))
+    docket.consolidated_with = old_links(published, docket.consolidated_with)
   }
 
   Relinked { dockets, strays }
+}
+
+pub spec fn is_relinked(relinked: Docket, docket: Docket, published: Table) -> Bool {
+  relinked == Docket { ..docket, consolidated_with: relinked.consolidated_with }
+    and every former: OldNumber {
+      relinked.consolidated_with.has(former)
+        == any link in docket.consolidated_with { leads_to(link, former, published) }
+    }
+}
+
+pub spec fn leads_to(link: OldNumber, former: OldNumber, published: Table) -> Bool {
+  if number_given(link, published) is some(merged) {
+    published.entry(merged) is some(entry) and entry.lead == former
+  } else {
+    link == former
+  }
+}
+
+spec fn is_stray_on(docket: Docket, stray: StrayLink, published: Table) -> Bool {
+  stray.on == docket.number
+    and published.entry(stray.to) is none
+    and any link in docket.consolidated_with { number_given(link, published) == stray.to }
+}
+
+pub spec fn are_all_old(links: [OldNumber], published: Table) -> Bool {
+  every link in links { not reads_as_new(link, published.division) }
+}
+
+// The text is read as in `look_up`, and the link's own division plays no part.
+pub spec fn number_given(link: OldNumber, published: Table) -> NewNumber? {
+  merged = NewNumber.parse(plain_spelling(link.printed))
+  if merged?.division == published.division { merged } else { none }
+}
+
+fn old_links(published: Table, links: [OldNumber]) -> List<OldNumber> {
+  claim every former: OldNumber {
+    result.has(former) == any link in links { leads_to(link, former, published) }
+  }
+
+  claim if published.has_none_that_reads_as_new() { are_all_old(result, published) }
+
+  links.filter_map(link => old_link(published, link))
 }
 
 // Cases that share a new number count as linked, so a link to the lead reaches them all.
@@ -28,6 +90,8 @@ fn old_link(published: Table, link: OldNumber) -> OldNumber? {
 }
 
 fn stray_links(published: Table, docket: Docket) -> List<StrayLink> {
+  claim every stray: StrayLink { result.has(stray) == is_stray_on(docket, stray, published) }
+
   docket.consolidated_with.filter_map(link => {
     to = try as_new(link, published.division)
     if published.entry(to) is none { StrayLink { on: docket.number, to } } else { none }
@@ -37,4 +101,76 @@ fn stray_links(published: Table, docket: Docket) -> List<StrayLink> {
 // Returns a key that doesn't depend on how links are spelled, or how the service lists them.
 pub fn StrayLink.order(self) -> ((Int, Str, Int), Str, Str) {
   (@to.order(), @on.division[..], @on.printed[..])
+}
+
+pub proof fn old_links_are_left_alone(published: Table, dockets: List<Docket>) {
+  require every docket in dockets { are_all_old(docket.consolidated_with, published) }
+
+  claim relink(published, dockets).dockets == dockets
+  claim relink(published, dockets).strays.is_empty()
+
+  prove every docket in dockets {
+    old_links(published, docket.consolidated_with) == docket.consolidated_with
+  } by {
+    all_old_links_stay(published, docket.consolidated_with)
+  }
+
+  prove if relink(published, dockets).strays.first() is some(stray) {
+    relink(published, dockets).strays.has(stray)
+  }
+}
+
+proof fn all_old_links_stay(published: Table, links: [OldNumber]) {
+  require are_all_old(links, published)
+
+  claim old_links(published, links) == links
+
+  if links.size > 0 { all_old_links_stay(published, links[..links.size - 1]) }
+}
+
+// An edition is made from what `relink` returns, and `first_strays` puts the strays in order.
+pub proof fn a_new_number_is_as_good_as_its_lead(
+  published: Table,
+  a: List<Docket>,
+  b: List<Docket>,
+) {
+  require published.has_none_that_reads_as_new()
+  require a.size == b.size and every at, docket in a { has_leads_for(b[at], docket, published) }
+  require relink(published, a) returns _ and relink(published, b) returns _
+
+  claim relink(published, a).dockets == relink(published, b).dockets
+  claim every stray: StrayLink {
+    relink(published, a).strays.has(stray) == relink(published, b).strays.has(stray)
+  }
+
+  prove every at in 0..a.size {
+    old_links(published, a[at].consolidated_with) == old_links(published, b[at].consolidated_with)
+      and every stray: StrayLink {
+        is_stray_on(a[at], stray, published) == is_stray_on(b[at], stray, published)
+      }
+  } by {
+    leads_change_nothing(published, a[at], b[at])
+  }
+}
+
+proof fn leads_change_nothing(published: Table, a: Docket, b: Docket) {
+  require published.has_none_that_reads_as_new() and has_leads_for(b, a, published)
+
+  claim old_links(published, a.consolidated_with) == old_links(published, b.consolidated_with)
+  claim every stray: StrayLink {
+    is_stray_on(a, stray, published) == is_stray_on(b, stray, published)
+  }
+
+  prove every at, link in a.consolidated_with {
+    old_link(published, link) == old_link(published, b.consolidated_with[at])
+  }
+}
+
+// `other` is the same docket, but any of its links to a published number may give the lead instead.
+spec fn has_leads_for(other: Docket, docket: Docket, published: Table) -> Bool {
+  other == Docket { ..docket, consolidated_with: other.consolidated_with }
+    and other.consolidated_with.size == docket.consolidated_with.size
+    and every at, link in docket.consolidated_with {
+      other.consolidated_with[at] == link or leads_to(link, other.consolidated_with[at], published)
+    }
 }

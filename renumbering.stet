@@ -175,6 +175,9 @@ pub fn prepare_supplement(code: DivisionCode) -> Table fails ReadError | Prepare
       }
   }
 
+  // A link that gives a new number is never a case, whether placed or reported.
+  claim if succeeds { result.has_none_that_reads_as_new() }
+
   // The text on an old filing never leads to some other case.
   claim if succeeds {
     every former: OldNumber {
@@ -192,6 +195,11 @@ pub fn prepare_supplement(code: DivisionCode) -> Table fails ReadError | Prepare
   }
 
   Relinked { dockets, strays } = relink(published, both)
+  prove every docket in dockets {
+    not reads_as_new(docket.number, code)
+      and every link in docket.consolidated_with { not reads_as_new(link, code) }
+  }
+
   table = next_edition(published, dockets, strays)
   prove table.has_none_that_reads_as_new()
   table

@@ -3,7 +3,7 @@
 
 import ./consolidation { Grouping, Record, group, no_link_leaves }
 import ./dockets { Docket, Fault, has_fault, has_no_fault, is_justified, is_linked_to, is_listed }
-import ./links { StrayLink }
+import ./links { Relinked, StrayLink, number_given, relink }
 import ./numbers { NewNumber, OldNumber }
 import ./saving { saved_reason }
 import ./tables { Case, Table }
@@ -48,6 +48,9 @@ pub fn next_edition(published: Table, dockets: [Docket], strays: [StrayLink]) ->
       }
     }
   }
+
+  // No case is placed while it has a link to an unpublished number.
+  claim every stray in strays { not is_new(stray.on, result, published) }
 
   // No number goes to an unrelated case, so none is reused.
   claim every side: Set<OldNumber> {
@@ -98,6 +101,36 @@ pub fn next_edition(published: Table, dockets: [Docket], strays: [StrayLink]) ->
     published
   } else {
     table
+  }
+}
+
+// A case that's placed with a link to a new number gets that number, which was already in print.
+pub proof fn a_case_gets_the_number_that_its_link_gives(
+  published: Table,
+  listed: List<Docket>,
+  current: Relinked,
+  table: Table,
+  docket: Docket,
+  link: OldNumber,
+) {
+  require listed.has(docket) and docket.consolidated_with.has(link)
+
+  require relink(published, listed) returns _ and current == relink(published, listed)
+  require next_edition(published, current.dockets, current.strays) returns _
+  require identical(table, next_edition(published, current.dockets, current.strays))
+
+  claim if number_given(link, published) is some(merged)
+      and is_new(docket.number, table, published) {
+    published.entry(merged) is not none and table.resolve(:former(docket.number)) == merged
+  }
+
+  if number_given(link, published) is some(merged) and listed.find(docket) is some(at) {
+    if published.entry(merged) is some(entry) {
+      prove current.dockets[at].consolidated_with.has(entry.lead)
+      prove table.resolve(:former(entry.lead)) == merged
+    } else {
+      prove current.strays.has(StrayLink { on: docket.number, to: merged })
+    }
   }
 }
 
@@ -470,6 +503,12 @@ fn published_numbers(published: Table, grouping: Grouping) -> GroupNumbers {
 }
 
 fn first_strays(strays: [StrayLink], grouping: Grouping) -> GroupStrays {
+  claim every stray in strays {
+    head_of(grouping, stray.on) is some(head) and result.has(head)
+  }
+
+  claim every head, stray in result { strays.has(stray) and head_of(grouping, stray.on) == head }
+
   var by_head = GroupStrays()
   for stray in strays.sorted_by(stray => stray.order()) {
     head = grouping.heads[grouping.positions[stray.on]]
