@@ -40,11 +40,14 @@ pub fn add_late_cases() -> Table {
 | `number.text()`, `NewNumber.parse(text)` | Print and read a new number. |
 
 ### Supplements
-A placed case keeps its number and its published details, even if its docket is now different, faulty or gone. Its current links count, and cases that share a new number count as linked. Every other listed or linked number is *waiting*.
+A placed case keeps its number and its published details, even if its docket is now different, faulty or gone. Its current links count, and cases that share a new number count as linked. Every other old number that's listed or linked to is *waiting*.
+
+A link may give a new number, in any division and any spelling that `look_up` accepts. It counts as a link to the cases published under that number, and is never a case itself.
 
 | A group with | Its waiting numbers |
 |-|-|
 | a fault in a waiting number | are all reported. |
+| a link to a new number that isn't published yet | are all reported, with the reason `:stray_link`. |
 | no published number | take the next serial in their lead's year and case type, even if they were filed before published cases. |
 | one published number | join it. The earliest becomes the lead if it was filed on an earlier day, and the number stays. |
 | several published numbers | are reported. The group is a *conflict*, even with nobody waiting, and each number keeps its cases. |
@@ -53,10 +56,11 @@ A placed case keeps its number and its published details, even if its docket is 
 It has to keep every field of a `SavedTable`, and give its lists back whole, in any order. Store the three counts as they're given, and don't work them out from the lists, since they're what shows a lost row. It has to check the latest edition and save the next in one step, as the comment on `write_table` says.
 
 ### Limits
-- A link has to spell the division and the number exactly as the docket does. A link to `cv-7` doesn't reach `CV-7`, which is numbered without it.
+- A link to an old number has to spell the division and the number exactly as the docket does. A link to `cv-7` doesn't reach `CV-7`, which is numbered without it.
 - Different characters that look alike still differ. A non-breaking hyphen isn't `-`, and a Cyrillic С isn't C. A case type with one has its own sequence, and looking up the usual text misses an old number with one, and may find the other division's case.
 - Any filing date is believed, so your provider has to pass a placeholder such as 0001-01-01 as no date. Otherwise that case becomes a lead, and comes first in its sequence.
-- A number or a link that reads as a new number stops `prepare`, and stops every supplement until its docket is corrected. So links have to use old numbers, even after the merger.
+- A number or a link that reads as a new number stops `prepare`. No link stops a supplement, but a docket whose own number reads as a new number does, with `:misnumbered_docket`, until it's corrected.
+- A link to an unpublished new number only shows in the report if it holds back a case. It counts as soon as that number is published, whichever case has it, so correct it before the next supplement.
 - Each number that waits on a conflict names all of that conflict's numbers, so the text of `report()` grows with the two multiplied. The table and its saved form don't.
 
 ## Testing your own program
@@ -92,11 +96,13 @@ In every edition, whether it was prepared or read back:
 - Each new number has one lead, and none of its cases was filed earlier, by the dates when they were placed.
 - What's said above of `look_up`, `members` and resolving a new number holds, and `newly_placed` lists just the numbers that this edition placed, each once.
 
-`prepare_supplement` writes nothing, and builds on the edition that it read and every docket in the service's answers for its two divisions. It fails exactly when reading back fails, or for one of `prepare`'s causes. It returns the published edition or the next one, in which:
+`prepare_supplement` writes nothing, and builds on the edition that it read and every docket in the service's answers for its two divisions. It fails exactly when reading back fails, or for one of `prepare`'s causes, except that no link stops it. It returns the published edition or the next one, in which:
 - Every published old number has the same new number, date and edition, and no new number is withdrawn.
-- Every listed or linked number resolves or is reported, and there are no others but the published ones.
+- Every old number that's listed or linked to resolves or is reported, and there are no others but the published ones. A link that gives a new number is neither placed nor reported as a case.
 - Cases never share a number unless a chain of links and published numbers joins them.
-- A newly placed case has no fault, has its docket's date, and resolves like every case that it's linked with.
+- A newly placed case has no fault, has its docket's date, and resolves like every case that it's linked with. If a link on its docket gives a new number, that number was already published, and the case gets it.
+
+A supplement first rewrites the links that give new numbers, and changes nothing else on the dockets. A link to a published number gives the same dockets as a link to its lead's old number. Where no link gives a new number, the dockets are left as they are.
 
 `read_back` writes nothing and reads no dockets. If it returns a table, that has the code that was asked for, the edition in the service's answer, and just its rows and unplaced numbers. If what `publish` wrote reads back at all, it has the same edition, new numbers, leads, dates and unplaced numbers.
 
@@ -113,7 +119,7 @@ Printing a new number and parsing the text gives the same number.
 
 ## What's only tested
 - How a tie in filing date is broken, and the order of `rows` and `members`. These are compared with a plain model, on generated dockets.
-- In a supplement: that a waiting case is placed whenever the rules allow, which serial a new group takes, the reasons and the conflicts, and when the edition stays the same. These are compared with a plain model, on generated runs of editions.
+- In a supplement: that a waiting case is placed whenever the rules allow, which serial a new group takes, the reasons and the conflicts, and when the edition stays the same. These are compared with a plain model, on generated runs of editions, with and without links to new numbers. Such runs also compare the whole edition for a link to a new number with that for a link to its lead.
 - That an undamaged table does read back, with the same report, conflicts and order, and that each kind of damage is refused. Damage that leaves a consistent table, such as a changed letter in an old number, isn't noticed.
 - Which other texts count as one spelling or as blank, and which read as a new number other than in its printed form. The proofs about case types, faults, `look_up` and `prepare` take these as the code has them. Apart from the spaces above, it's only proved that text made of ASCII letters, digits and punctuation is just put in capitals.
 - That `look_up` finds a new number by its printed text.

@@ -14,7 +14,7 @@ type GroupNumbers = Map<Size, Frozen<List<NewNumber>>>
 // The stray link that holds back each group that has any, by the position of the group's head.
 type GroupStrays = Map<Size, StrayLink>
 
-// `dockets` and `strays` are what `relink` returned.
+// `dockets` and `strays` are what `relink` returned, so each link here gives an old number.
 pub fn next_edition(published: Table, dockets: [Docket], strays: [StrayLink]) -> Table {
   claim result.division == published.division
   claim result.former_divisions == published.former_divisions
