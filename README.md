@@ -82,13 +82,13 @@ test "an old number leads to the new one" with renumbering {
 ```
 
 ## What's proved
-`prepare` writes nothing, and builds its table from every docket in the service's two answers. It fails only if the two divisions are the same, a read goes wrong, an answer has another division's docket, or an old number looks like a new one. In each of those cases it does fail. For any table that it returns:
+`prepare` writes nothing, and builds its table from every docket in the service's two answers. It fails only if the two divisions are the same, a read goes wrong, an answer has another division's docket, or a docket's number or link reads as a new number. In each of those cases it does fail. For any table that it returns:
 - Every number that's listed or linked to either resolves to one new number or is in `unplaced`, and never both. The table has no other old numbers.
 - A number is in `unplaced` only if it has the fault that's given, or is in a group with the faulty number that's named. So if the dockets have no fault, every old number resolves. A number with a fault never does, and that includes one whose listings differ in year, case type or filing date.
 - A new number that the table gives out resolves to itself.
 - Consolidated cases resolve alike, and cases with no chain of links between them never share a number. The lead is a listed member of its group, and no member was filed before it. The group's number has the lead's year and case type.
 - The serials in each year and case type run from 1 in order of filing date, with no gap or repeat.
-- `look_up` never answers the text of an old number with some other case. Unless the text is one of the table's new numbers, it weighs every old number with that spelling, and says `:found` exactly when there are some and they all resolve to one new number.
+- `look_up` never answers the text of an old number in the table with some other case. It says `:found` for that text exactly when all the old numbers that are spelled that way resolve to one new number.
 - `members` lists just the old numbers that resolve to a new one, each once.
 
 In every edition, whether it was prepared or read back:
@@ -97,14 +97,14 @@ In every edition, whether it was prepared or read back:
 - What's said above of `look_up`, `members` and resolving a new number holds, and `newly_placed` lists just the numbers that this edition placed, each once.
 
 `prepare_supplement` writes nothing, and builds on the edition that it read and every docket in the service's answers for its two divisions. It fails exactly when reading back fails, or for one of `prepare`'s causes, except that no link stops it. It returns the published edition or the next one, in which:
-- Every published old number has the same new number, date and edition, and no new number is withdrawn.
-- Every old number that's listed or linked to resolves or is reported, and there are no others but the published ones. A link that gives a new number is neither placed nor reported as a case.
+- Every old number that was already placed keeps its new number, date and edition, and no new number is withdrawn.
+- Every old number that's listed or linked to resolves or is reported. The only others in the table are those that were already placed. A link that gives a new number is neither placed nor reported as a case.
 - Cases never share a number unless a chain of links and published numbers joins them.
 - A newly placed case has no fault, has its docket's date, and resolves like every case that it's linked with. If a link on its docket gives a new number, that number was already published, and the case gets it.
 
-A supplement first rewrites the links that give new numbers, and changes nothing else on the dockets. A link to a published number gives the same dockets as a link to its lead's old number. Where no link gives a new number, the dockets are left as they are.
+Before it places any case, a supplement takes each link to a published new number as a link to its lead's old number. Links to old numbers stay as they are.
 
-`read_back` writes nothing and reads no dockets. If it returns a table, that has the code that was asked for, the edition in the service's answer, and just its rows and unplaced numbers. If what `publish` wrote reads back at all, it has the same edition, new numbers, leads, dates and unplaced numbers.
+`read_back` writes nothing and reads no dockets. A table that it returns has the code that was asked for, and exactly the edition, rows and unplaced numbers that the service gave. If what `publish` wrote reads back at all, it has the same edition, rows and unplaced numbers as before.
 
 `publish` makes one write, with one row for each placed number. The rows agree with `resolve`, and just the lead of each group has `is_lead`. It succeeds exactly when the service says that it saved them.
 
@@ -114,15 +114,18 @@ Printing a new number and parsing the text gives the same number.
 
 ## Where the proofs stop
 - They start at your provider's answers and end at the table that it's handed. It has to return a division's whole docket, save what it says it saved, give back the latest edition, and save an edition only over the one before it.
+- They rely on the code to say which texts are spelled alike, are blank or read as a new number. That affects case types, faults, `look_up` and links. All that's proved of it is the rule on spaces above, and that ASCII letters, digits and punctuation are just put in capitals.
 - They cover the calls that return. `resolve` and `look_up` are also proved not to panic. Elsewhere, some indexes, sums and lookups are checked at run time, and would panic rather than give a wrong table.
 - They assume the claims of Stet's own libraries, and that memory doesn't run out.
+- They only know the published edition as it's read back. If the service has altered it, a number that's in print can go to another case. Reading back doesn't notice a changed letter in an old number, two new numbers that were swapped, or a case type in small letters (see REVIEWS.md).
 
 ## What's only tested
 - How a tie in filing date is broken, and the order of `rows` and `members`. These are compared with a plain model, on generated dockets.
-- In a supplement: that a waiting case is placed whenever the rules allow, which serial a new group takes, the reasons and the conflicts, and when the edition stays the same. These are compared with a plain model, on generated runs of editions, with and without links to new numbers. Such runs also compare the whole edition for a link to a new number with that for a link to its lead.
-- That an undamaged table does read back, with the same report, conflicts and order, and that each kind of damage is refused. Damage that leaves a consistent table, such as a changed letter in an old number, isn't noticed.
-- Which other texts count as one spelling or as blank, and which read as a new number other than in its printed form. The proofs about case types, faults, `look_up` and `prepare` take these as the code has them. Apart from the spaces above, it's only proved that text made of ASCII letters, digits and punctuation is just put in capitals.
-- That `look_up` finds a new number by its printed text.
+- In a supplement: that a waiting case is placed whenever the rules allow, which year, case type and serial a new group takes, the reasons and the conflicts, and when the edition stays the same. These are compared with a plain model, on generated runs of editions, with and without links to new numbers. Such runs also compare the whole edition for a link to a new number with that for a link to its lead.
+- That an undamaged table does read back, with the same report, conflicts and order, and the same two divisions for a supplement to read.
+- That a saved table is refused if a row, an unplaced number or a conflict is missing or repeated, if a sequence has a gap, or if a number doesn't have exactly one lead.
+- Which other texts count as one spelling or as blank.
+- That `look_up` and a link find a new number by its text, whether as printed or in another spelling.
 - That `report` has one line for each number in `unplaced`, and for each conflict.
 - The wording of the report and of failures, and which reason a call gives when it fails.
 - The stand-in service, including two clerks who publish at once.
