@@ -314,6 +314,97 @@ test "the lowest unpublished number is the reason, after a fault and before a co
     == [:faulty(:no_filing_date), :consolidated_with(south("S2"))]
 }
 
+fn publish_next() -> Table {
+  table = prepare_supplement("CEN")
+  publish(table)
+  expect_same_answers(read_back("CEN"), table)
+  table
+}
+
+const too_early = "wasn't published when the link was first reported"
+
+fn stray_line(on: OldNumber, serial: Str) -> Text {
+  "{on}: its link to {serial} doesn't count, since that number {too_early}"
+}
+
+fn held_line(held: OldNumber, on: OldNumber, serial: Str) -> Text {
+  "{held}: {on} is linked to {serial}, which {too_early}"
+}
+
+// N3's link is to the number that this edition gives to N4.
+fn publish_mistyped_link() -> Table {
+  _ = publish_first()
+  Records.load([civil(north("N3"), "2019-07-01", [cen("00003")]), civil(north("N4"), "2019-07-02")])
+  publish_next()
+}
+
+test "a waiting docket's mistyped link doesn't count once its number is given out" {
+  second = publish_mistyped_link()
+  n3 = north("N3")
+  expect second.edition == 2 and row_texts(second)[3..] == ["N4 00003 lead"]
+  expect second.unplaced.keys() == [south("S2"), n3]
+  expect_same_answers(prepare_supplement("CEN"), second)
+  expect report_lines(second) == [no_date, held_line(n3, n3, "00003"), stray_line(n3, "00003")]
+
+  amend(civil(n3, "2019-07-01", each([north("cen-2019-cv-3")][..], [cen("3"), cen("03")][..])))
+  expect_same_answers(prepare_supplement("CEN"), second)
+
+  amend(civil(n3, "2019-07-01", [cen("00001")]))
+  third = prepare_supplement("CEN")
+  expect third.edition == 3 and third.resolve(:former(n3)) == cv(1)
+  expect report_lines(third) == [no_date]
+
+  amend(civil(n3, "2019-07-01", [north("N4")]))
+  expect row_texts(publish_next())[3..] == ["N3 00003 lead", "N4 00003"]
+}
+
+test "a faulty docket's mistyped links are reported, and another docket's link still counts" {
+  _ = publish_first()
+  s2 = south("S2")
+  amend(undated(s2, [cen("00009"), cen("00003")]))
+  Records.load([civil(north("N4"), "2019-09-02")])
+  second = publish_next()
+  expect second.edition == 2 and row_texts(second)[3..] == ["N4 00003 lead"]
+  expect report_lines(second) == [no_date, stray_line(s2, "00003"), stray_line(s2, "00009")]
+
+  amend(civil(s2, "2019-08-01", [cen("00003")]))
+  Records.load([civil(north("N5"), "2019-10-01", [cen("00003")])])
+  third = publish_next()
+  expect third.edition == 3 and third.newly_placed() == [north("N5")]
+  expect row_texts(third)[3..] == ["N4 00003 lead", "N5 00003"]
+  expect report_lines(third) == [held_line(s2, s2, "00003"), stray_line(s2, "00003")]
+}
+
+test "a placed docket's mistyped link is reported until an edition is published without it" {
+  first = publish_first()
+  mistyped = civil(north("N1"), "2019-03-01", [cen("00003")])
+  amend(mistyped)
+  second = publish_next()
+  expect second.edition == 2 and second.rows() == first.rows()
+  expect second.unplaced.keys() == [south("S2")]
+  expect report_lines(second) == [no_date, stray_line(north("N1"), "00003")]
+
+  Records.load([civil(north("N4"), "2019-07-02")])
+  third = publish_next()
+  expect third.edition == 3 and row_texts(third)[3..] == ["N4 00003 lead"]
+  expect third.report() == second.report() and third.conflicts.is_empty()
+  expect_same_answers(prepare_supplement("CEN"), third)
+
+  // An edition that's only prepared doesn't clear it.
+  amend(civil(north("N1"), "2019-03-01"))
+  expect prepare_supplement("CEN").edition == 4
+  amend(mistyped)
+  expect_same_answers(prepare_supplement("CEN"), third)
+
+  amend(civil(north("N1"), "2019-03-01"))
+  fourth = publish_next()
+  expect fourth.edition == 4 and report_lines(fourth) == [no_date]
+
+  amend(mistyped)
+  fifth = publish_next()
+  expect fifth.edition == 5 and fifth.conflicts == [[cv(1), cv(3)]]
+}
+
 // Both are edition 2. The first has N3 as 00003, and the second has S3 there.
 fn rival_supplements() -> List<Table> {
   Records.load([civil(north("N3"), "2019-08-01")])
