@@ -67,6 +67,7 @@ type Model {
   edition: Int = 0,
   rows: List<Row> = [],
   unplaced: List<(OldNumber, Reason)> = [],
+  strays: List<(OldNumber, NewNumber)> = [],
   conflicts: List<List<NewNumber>> = [],
 }
 
@@ -82,32 +83,35 @@ fn date_of(dockets: [Docket], number: OldNumber) -> time.Date? {
   (try dockets.first_where(docket => docket.number == number)).filed
 }
 
-// Returns the docket's number and those that it's linked to. A new number stands for all its cases.
-fn named_by(rows: [Row], docket: Docket) -> List<OldNumber> {
-  [docket.number] + docket.consolidated_with.flat_map(link => {
-    merged = number_given(link) else return [link]
-    rows.filter(row => row.merged == merged).map(row => row.former)
+// A link doesn't count if its number is unpublished, or if this edition reported it.
+fn Model.is_stray(self, on: OldNumber, to: NewNumber) -> Bool {
+  not @rows.any(row => row.merged == to) or @strays.has((on, to))
+}
+
+fn Model.strays_on(self, dockets: [Docket]) -> List<(OldNumber, NewNumber)> {
+  in_order = dockets.sorted_by(docket => (docket.number.division, docket.number.printed))
+  linkable_numbers().sorted_by(sequence_order).flat_map(to => {
+    in_order
+      .filter(docket => docket.consolidated_with.any(link => number_given(link) == to))
+      .filter(docket => @is_stray(docket.number, to))
+      .map(docket => (docket.number, to))
   })
 }
 
-// Returns the reason that the group's first link to an unpublished number gives, if it has one.
-fn model_stray(rows: [Row], dockets: [Docket], members: Set<OldNumber>) -> Reason? {
-  for number in linkable_numbers().sorted_by(sequence_order) {
-    if rows.any(row => row.merged == number) { continue }
-    for on in members.keys().sorted_by(member => (member.division, member.printed)) {
-      docket = dockets.first_where(docket => docket.number == on) else continue
-      if docket.consolidated_with.any(link => number_given(link) == number) {
-        return :stray_link(on, number)
-      }
-    }
-  }
-
-  none
+fn Model.cases_under(self, merged: NewNumber) -> List<OldNumber> {
+  @rows.filter(row => row.merged == merged).map(row => row.former)
 }
 
-fn model_group(rows: [Row], dockets: [Docket], number: OldNumber) -> Set<OldNumber> {
-  linked = dockets.map(docket => named_by(rows, docket))
-    + rows.map(row => rows.filter(other => other.merged == row.merged).map(other => other.former))
+// Returns the docket's number and those that it's linked to. A new number stands for all its cases.
+fn Model.named_by(self, docket: Docket) -> List<OldNumber> {
+  [docket.number] + docket.consolidated_with.flat_map(link => {
+    merged = number_given(link) else return [link]
+    if @is_stray(docket.number, merged) { [] } else { @cases_under(merged) }
+  })
+}
+
+fn Model.group(self, dockets: [Docket], number: OldNumber) -> Set<OldNumber> {
+  linked = dockets.map(docket => @named_by(docket)) + @rows.map(row => @cases_under(row.merged))
   var members = Set.of([number])
   loop {
     size = members.size
@@ -125,14 +129,14 @@ fn model_numbers(rows: [Row], members: Set<OldNumber>) -> List<NewNumber> {
 }
 
 fn Model.next(self, dockets: [Docket]) -> Model {
-  named = Set.of(dockets.flat_map(docket => named_by(@rows, docket))).keys()
+  named = Set.of(dockets.flat_map(docket => @named_by(docket))).keys()
   waiting = named
     .filter(number => not @rows.any(row => row.former == number))
     .sorted_by(number => model_order(number, date_of(dockets, number)))
 
-  var next = Model { edition: @edition + 1, rows: @rows }
+  var next = Model { edition: @edition + 1, rows: @rows, strays: @strays_on(dockets) }
   for former in waiting {
-    members = model_group(@rows, dockets, former)
+    members = @group(dockets, former)
     numbers = model_numbers(next.rows, members)
     faulty = waiting.first_where(other => members.has(other) and date_of(dockets, other) is none)
     docket = dockets.first_where(docket => docket.number == former) else {
@@ -144,8 +148,8 @@ fn Model.next(self, dockets: [Docket]) -> Model {
       next.unplaced.push((former, :faulty(:no_filing_date)))
     } else if faulty is some(other) {
       next.unplaced.push((former, :consolidated_with(other)))
-    } else if model_stray(@rows, dockets, members) is some(reason) {
-      next.unplaced.push((former, reason))
+    } else if next.strays.first_where(((on, _)) => members.has(on)) is some((on, to)) {
+      next.unplaced.push((former, :stray_link(on, to)))
     } else if numbers.size > 1 {
       next.unplaced.push((former, :in_conflict(Frozen.of(numbers))))
     } else {
@@ -154,12 +158,12 @@ fn Model.next(self, dockets: [Docket]) -> Model {
   }
 
   next.rows.sort_by(row => model_order(row.former, row.filed))
-  groups = @rows.map(row => model_numbers(@rows, model_group(@rows, dockets, row.former)))
+  groups = @rows.map(row => model_numbers(@rows, @group(dockets, row.former)))
   next.conflicts = Set.of(groups.filter(numbers => numbers.size > 1))
     .keys()
     .sorted_by(numbers => sequence_order(numbers[0]))
 
-  is_same = next.rows == @rows and next.unplaced == @unplaced and next.conflicts == @conflicts
+  is_same = Model { ..next, edition: @edition } == self
   if is_same and @edition > 0 { self } else { next }
 }
 
@@ -183,7 +187,12 @@ fn expect_as_modeled(table: Table, model: Model) {
   expect table.edition == model.edition and table.rows() == model.rows
   expect table.unplaced.map((number, reason) => (number, reason)) == model.unplaced
   expect table.conflicts == model.conflicts
-  expect table.report().lines().size == model.unplaced.size + model.conflicts.size
+  lines = table.report().lines()
+  expect lines.size == model.unplaced.size + model.strays.size + model.conflicts.size
+  for at, (on, to) in model.strays {
+    expect lines[model.unplaced.size + at].starts_with("{on}: its link to {to} ")
+  }
+
   expect table.newly_placed()
     == model.rows.filter(row => row.edition == model.edition).map(row => row.former)
   for lead in model.rows.filter(row => row.is_lead) {
@@ -203,8 +212,7 @@ test "each edition matches the model, and reads back in any order" (seed: u64) {
       renumbering.prepare_supplement("CEN")
     }
 
-    before = model
-    model = before.next(dockets)
+    model = model.next(dockets)
     expect_as_modeled(table, model)
 
     renumbering.publish(table)
@@ -214,21 +222,15 @@ test "each edition matches the model, and reads back in any order" (seed: u64) {
     rng.shuffle(edit saved.conflicts)
     Records.read_table.answer_next(:found(saved))
     expect_same_answers(renumbering.read_back("CEN"), table)
-
-    // On the same dockets, only a link to a number that this edition gave out can change the next.
-    given_out = model.rows.filter(row => not before.rows.any(was => was.merged == row.merged))
-    links = dockets.flat_map(docket => docket.consolidated_with)
-    if given_out.any(row => links.any(link => number_given(link) == row.merged)) {
-      expect_as_modeled(renumbering.prepare_supplement("CEN"), model.next(dockets))
-    } else {
-      expect_same_answers(renumbering.prepare_supplement("CEN"), table)
-    }
+    expect_same_answers(renumbering.prepare_supplement("CEN"), table)
   }
 }
 
 fn linked_to_leads(published: Table, docket: Docket) -> Docket {
   consolidated_with = docket.consolidated_with.map(link => {
-    if published.look_up(link.printed) is :found(merged) and number_given(link) is not none {
+    if published.look_up(link.printed) is :found(merged)
+        and number_given(link) is not none
+        and not published.report().contains("{docket.number}: its link to {merged} ") {
       published.members(merged)[0]
     } else {
       link
@@ -238,7 +240,9 @@ fn linked_to_leads(published: Table, docket: Docket) -> Docket {
   Docket { ..docket, consolidated_with }
 }
 
-test "a link to a published new number gives the same edition as one to its lead" (seed: u64) {
+test "an unreported link to a published number gives the same edition as one to its lead" (
+  seed: u64,
+) {
   var rng = random.new(seed), dockets = List<Docket>()
   change(edit rng, edit dockets, false)
   renumbering.publish(renumbering.prepare(merger()))
@@ -248,6 +252,44 @@ test "a link to a published new number gives the same edition as one to its lead
     published = renumbering.read_back("CEN")
     list(dockets.map(docket => linked_to_leads(published, docket)))
     expect_same_answers(renumbering.prepare_supplement("CEN"), table)
+    renumbering.publish(table)
+  }
+}
+
+// These links were made before their numbers were published, so they can't mean those cases.
+type EarlyLinks = Set<(OldNumber, NewNumber)>
+
+fn early_links(published: Table, dockets: [Docket], before: EarlyLinks) -> EarlyLinks {
+  all = dockets.flat_map(docket => {
+    docket.consolidated_with.filter_map(link => (docket.number, try number_given(link)))
+  })
+
+  Set.of(all.filter(link => before.has(link) or published.entry(link.1) is none))
+}
+
+fn with_links_to_nothing(docket: Docket, early: EarlyLinks) -> Docket {
+  consolidated_with = docket.consolidated_with.map(link => {
+    is_early = number_given(link) is some(to) and early.has((docket.number, to))
+    if is_early { north(cv(999).text()) } else { link }
+  })
+
+  Docket { ..docket, consolidated_with }
+}
+
+test "a link that's older than its number does no more than one to a number that nobody gets" (
+  seed: u64,
+) {
+  var rng = random.new(seed), dockets = List<Docket>(), early = EarlyLinks()
+  change(edit rng, edit dockets, false)
+  renumbering.publish(renumbering.prepare(merger()))
+  for _ in 0..5 {
+    change(edit rng, edit dockets, true)
+    table = renumbering.prepare_supplement("CEN")
+    early = early_links(renumbering.read_back("CEN"), dockets, early)
+    list(dockets.map(docket => with_links_to_nothing(docket, early)))
+    harmless = renumbering.prepare_supplement("CEN")
+    expect table.rows() == harmless.rows() and table.conflicts == harmless.conflicts
+    expect table.unplaced.keys() == harmless.unplaced.keys()
     renumbering.publish(table)
   }
 }
