@@ -1,11 +1,10 @@
 # Notes
 
 ## Open questions
-1. What should a link do if it gives a new number that hasn't been published? The ticket only says that it can't stop a supplement. It's probably mistyped, and a number can't be taken back, so for now it holds back the waiting cases in its group, as a mistyped old number does. If none is waiting, the report doesn't mention it.
-2. Should such a link count once its number is published? For now it does, as the ticket says of any link to a published number. So unless a clerk corrects it in time, its case joins whichever case was given that number, and stays there.
+None.
 
 ## Rules that must always hold
-1. No old number is lost. In every edition it resolves to exactly one new number, or it's in the report with the reason, and never both. It's only reported for a fault in its own record or in its group, or because its group has several published numbers.
+1. No old number is lost. In every edition it resolves to exactly one new number, or it's in the report with the reason, and never both. It's only reported for a fault in its own record or in its group, or because its group has a stray link or several published numbers.
 2. Resolving a new number gives itself.
 3. A case is placed under the same new number as the cases that it's consolidated with, and never with others. Each new number has one lead, which is its earliest-filed case by the dates when placed.
 4. The new numbers in each year and case type run 1, 2, 3, with no gap or repeat. Those that one edition gives out go by filing date.
@@ -15,7 +14,8 @@
 8. Once published, an old number resolves to the same new number in every later edition, and no new number is withdrawn or reused.
 9. A table that's read back answers everything as it did when published, report included.
 10. An edition is saved whole or not at all, and only over the one that it was made from.
-11. No link stops a supplement. A link to a published new number gives the same edition as a link to the old number of its lead, and is never a case itself.
+11. No link stops a supplement, and a link to a new number is never a case itself. Unless it's stray, it gives the same edition as a link to the old number of its lead.
+12. A link that was reported as unpublished never joins cases while it stays on its docket.
 
 ## Other rules
 - A group uses up one new number, in the year and case type of the case that leads it then. The number stays if the lead changes.
@@ -26,7 +26,7 @@
 - Rows, members and an edition's placed numbers are in filing order, by the dates when placed. Among members the lead is first, even in a tie.
 - A link counts in both directions and through other cases. One that gives an old number has to spell the division and the number exactly as the docket does, and so does a call of `resolve`. So `CV-7` and `cv-7` in one division are two cases.
 - In a supplement, a link gives a new number if its text reads as one with the merged division's code, as `look_up` would read it. Its own division makes no difference, and nor does whether its docket's case is placed. A number with another court's code is an old number.
-- A link to a number that no earlier edition has is a fault in its group, even if the edition being prepared gives that number out. It joins no cases, and isn't listed as unplaced itself. The waiting are reported with it, unless a number in their group has a fault. Of several such links, the one with the lowest number is named, and then the one on the docket that's first by division and text.
+- A link to a number that no earlier edition has is stray, even if the edition being prepared gives that number out. It isn't listed as unplaced itself. Stray links go by their new number, and then by their docket's division and text, and a docket's links to one number share a line. The waiting are reported with their group's first, unless a number in their group has a fault.
 - Case types, and the text that `look_up` weighs, are compared as they read. Capitals, invisible characters, the kind or amount of space, and how an accented letter is stored make no difference. So `cv` and `CV` share a sequence, which is printed in capitals.
 - A docket has a fault if its number or case type is blank, it has no filing date, or its year doesn't have four digits. Text is blank if it has only space and invisible characters.
 - A docket may be listed more than once, and all of its links count. If the year, case type or filing date differ, that's a fault.

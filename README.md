@@ -36,6 +36,7 @@ pub fn add_late_cases() -> Table {
 | `table.rows()` | Lists each placed number, with its filing date when it was placed and the edition that placed it. |
 | `table.edition`, `table.newly_placed()` | The edition, from 1, and the old numbers that it placed. An edition that's returned again lists the same ones, so send notices once for each. |
 | `table.unplaced`, `table.report()` | The numbers that couldn't be placed, with reasons, as a Map or as text. |
+| `table.stray_links` | Each link to a new number that doesn't count, with its docket. Each is also a line in the report. |
 | `table.conflicts` | The published numbers of each group that has several. Each conflict is also a line at the report's end. |
 | `number.text()`, `NewNumber.parse(text)` | Print and read a new number. |
 
@@ -44,23 +45,27 @@ A placed case keeps its number and its published details, even if its docket is 
 
 A link may give a new number, in any division and any spelling that `look_up` accepts. It counts as a link to the cases published under that number, and is never a case itself.
 
+A link to a number that isn't published yet is *stray*, whether its docket is placed, waiting or faulty. It's reported, and joins no cases. Once a published edition has reported it, it stays stray in any spelling, even after that number is given out, until an edition is published without it. If you did mean the case that now has the number, link to its old number instead.
+
 | A group with | Its waiting numbers |
 |-|-|
 | a fault in a waiting number | are all reported. |
-| a link to a new number that isn't published yet | are all reported, with the reason `:stray_link`. |
+| a stray link | are all reported, with the reason `:stray_link`. |
 | no published number | take the next serial in their lead's year and case type, even if they were filed before published cases. |
 | one published number | join it. The earliest becomes the lead if it was filed on an earlier day, and the number stays. |
 | several published numbers | are reported. The group is a *conflict*, even with nobody waiting, and each number keeps its cases. |
 
 ### Your provider
-It has to keep every field of a `SavedTable`, and give its lists back whole, in any order. Store the three counts as they're given, and don't work them out from the lists, since they're what shows a lost row. It has to check the latest edition and save the next in one step, as the comment on `write_table` says.
+It has to keep every field of a `SavedTable`, and give its lists back whole, in any order. Store the four counts as they're given, and don't work them out from the lists, since they're what shows a lost row. It has to check the latest edition and save the next in one step, as the comment on `write_table` says.
+
+For a table that was saved without `stray_links`, give an empty list and a count of 0.
 
 ### Limits
 - A link to an old number has to spell the division and the number exactly as the docket does. A link to `cv-7` doesn't reach `CV-7`, which is numbered without it.
 - Different characters that look alike still differ. A non-breaking hyphen isn't `-`, and a Cyrillic С isn't C. A case type with one has its own sequence, and looking up the usual text misses an old number with one, and may find the other division's case.
 - Any filing date is believed, so your provider has to pass a placeholder such as 0001-01-01 as no date. Otherwise that case becomes a lead, and comes first in its sequence.
 - A number or a link that reads as a new number stops `prepare`. No link stops a supplement, but a docket whose own number reads as a new number does, with `:misnumbered_docket`, until it's corrected.
-- A link to an unpublished new number only shows in the report if it holds back a case. It counts as soon as that number is published, whichever case has it, so correct it before the next supplement.
+- A mistyped link counts if its number is already published when a supplement first meets it.
 - Each number that waits on a conflict names all of that conflict's numbers, so the text of `report()` grows with the two multiplied. The table and its saved form don't.
 
 ## Testing your own program

@@ -186,6 +186,7 @@ fn Model.place(edit self, docket: Docket, given: NewNumber?) {
 fn expect_as_modeled(table: Table, model: Model) {
   expect table.edition == model.edition and table.rows() == model.rows
   expect table.unplaced.map((number, reason) => (number, reason)) == model.unplaced
+  expect table.stray_links.map(link => (link.on, link.to)) == model.strays
   expect table.conflicts == model.conflicts
   lines = table.report().lines()
   expect lines.size == model.unplaced.size + model.strays.size + model.conflicts.size
@@ -219,6 +220,7 @@ test "each edition matches the model, and reads back in any order" (seed: u64) {
     var saved = Records.saved_table("CEN") else panic("it was published")
     rng.shuffle(edit saved.rows)
     rng.shuffle(edit saved.unplaced)
+    rng.shuffle(edit saved.stray_links)
     rng.shuffle(edit saved.conflicts)
     Records.read_table.answer_next(:found(saved))
     expect_same_answers(renumbering.read_back("CEN"), table)

@@ -3,20 +3,22 @@
 
 import ./dockets { Docket }
 import ./numbers { NewNumber, OldNumber, as_new, plain_spelling, reads_as_new }
-import ./tables { Table }
-
-// A link on a docket to a new number that the published edition doesn't have.
-pub data StrayLink { on: OldNumber, to: NewNumber }
+import ./tables { StrayLink, Table }
 
 // Dockets whose links all give old numbers, and the stray links that were taken off them.
 pub data Relinked { dockets: List<Docket>, strays: List<StrayLink> }
 
-pub fn relink(published: Table, take dockets: List<Docket>) -> Relinked {
+// A link is stray if its number is unpublished, or if it's among the `reported`.
+pub fn relink(published: Table, reported: Set<StrayLink>, take dockets: List<Docket>) -> Relinked {
   // Only links change, and none is lost or made up.
   claim result.dockets.size == (old dockets).size
-  claim every at, docket in old dockets { is_relinked(result.dockets[at], docket, published) }
+  claim every at, docket in old dockets {
+    is_relinked(result.dockets[at], docket, published, reported)
+  }
+
   claim every stray: StrayLink {
-    result.strays.has(stray) == any docket in old dockets { is_stray_on(docket, stray, published) }
+    result.strays.has(stray)
+      == any docket in old dockets { is_stray_on(docket, stray, published, reported) }
   }
 
   claim if published.has_none_that_reads_as_new() {
@@ -25,41 +27,60 @@ pub fn relink(published: Table, take dockets: List<Docket>) -> Relinked {
 
   // The proofs that compare two calls need the order too.
   claim every at, docket in old dockets {
-    old_links(published, docket.consolidated_with) returns _
-      and result.dockets[at].consolidated_with == old_links(published, docket.consolidated_with)
+    old_links(published, reported, docket.number, docket.consolidated_with) returns _
+      and result.dockets[at].consolidated_with
+        == old_links(published, reported, docket.number, docket.consolidated_with)
   }
 
-  strays = dockets.flat_map(docket => stray_links(published, docket))
+  strays = dockets.flat_map(docket => stray_links(published, reported, docket))
   prove every stray in strays {
-    any docket in dockets { stray_links(published, docket).has(stray) }
+    any docket in dockets { stray_links(published, reported, docket).has(stray) }
   }
 
   for edit docket in dockets {
-    docket.consolidated_with = old_links(published, docket.consolidated_with)
+    docket.consolidated_with =
+      old_links(published, reported, docket.number, docket.consolidated_with)
   }
 
   Relinked { dockets, strays }
 }
 
-pub spec fn is_relinked(relinked: Docket, docket: Docket, published: Table) -> Bool {
+pub spec fn is_relinked(
+  relinked: Docket,
+  docket: Docket,
+  published: Table,
+  reported: Set<StrayLink>,
+) -> Bool {
   relinked == Docket { ..docket, consolidated_with: relinked.consolidated_with }
     and every former: OldNumber {
-      relinked.consolidated_with.has(former)
-        == any link in docket.consolidated_with { leads_to(link, former, published) }
+      relinked.consolidated_with.has(former) == any link in docket.consolidated_with {
+        leads_to(docket.number, link, former, published, reported)
+      }
     }
 }
 
-pub spec fn leads_to(link: OldNumber, former: OldNumber, published: Table) -> Bool {
-  if number_given(link, published) is some(merged) {
-    published.entry(merged) is some(entry) and entry.lead == former
+pub spec fn leads_to(
+  on: OldNumber,
+  link: OldNumber,
+  former: OldNumber,
+  published: Table,
+  reported: Set<StrayLink>,
+) -> Bool {
+  if number_given(link, published) is some(to) {
+    published.entry(to)?.lead == former and not reported.has(StrayLink { on, to })
   } else {
     link == former
   }
 }
 
-spec fn is_stray_on(docket: Docket, stray: StrayLink, published: Table) -> Bool {
+spec fn is_stray_on(
+  docket: Docket,
+  stray: StrayLink,
+  published: Table,
+  reported: Set<StrayLink>,
+) -> Bool {
   stray.on == docket.number
-    and published.entry(stray.to) is none
+    and (published.entry(stray.to) is none or reported.has(stray))
     and any link in docket.consolidated_with { number_given(link, published) == stray.to }
 }
 
@@ -73,104 +94,138 @@ pub spec fn number_given(link: OldNumber, published: Table) -> NewNumber? {
   if merged?.division == published.division { merged } else { none }
 }
 
-fn old_links(published: Table, links: [OldNumber]) -> List<OldNumber> {
+fn old_links(
+  published: Table,
+  reported: Set<StrayLink>,
+  on: OldNumber,
+  links: [OldNumber],
+) -> List<OldNumber> {
   claim every former: OldNumber {
-    result.has(former) == any link in links { leads_to(link, former, published) }
+    result.has(former) == any link in links { leads_to(on, link, former, published, reported) }
   }
 
   claim if published.has_none_that_reads_as_new() { are_all_old(result, published) }
 
-  links.filter_map(link => old_link(published, link))
+  links.filter_map(link => old_link(published, reported, on, link))
 }
 
-// Cases that share a new number count as linked, so a link to the lead reaches them all.
-fn old_link(published: Table, link: OldNumber) -> OldNumber? {
-  merged = as_new(link, published.division) else return link
-  published.entry(merged)?.lead
+// Cases that share a new number count as linked, so a link to the lead reaches them all. A stray
+// link reaches none.
+fn old_link(
+  published: Table,
+  reported: Set<StrayLink>,
+  on: OldNumber,
+  link: OldNumber,
+) -> OldNumber? {
+  to = as_new(link, published.division) else return link
+  if reported.has(StrayLink { on, to }) { none } else { published.entry(to)?.lead }
 }
 
-fn stray_links(published: Table, docket: Docket) -> List<StrayLink> {
-  claim every stray: StrayLink { result.has(stray) == is_stray_on(docket, stray, published) }
+fn stray_links(published: Table, reported: Set<StrayLink>, docket: Docket) -> List<StrayLink> {
+  claim every stray: StrayLink {
+    result.has(stray) == is_stray_on(docket, stray, published, reported)
+  }
 
   docket.consolidated_with.filter_map(link => {
-    to = try as_new(link, published.division)
-    if published.entry(to) is none { StrayLink { on: docket.number, to } } else { none }
+    stray = StrayLink { on: docket.number, to: try as_new(link, published.division) }
+    if published.entry(stray.to) is none or reported.has(stray) { stray } else { none }
   })
 }
 
-// Returns a key that doesn't depend on how links are spelled, or how the service lists them.
-pub fn StrayLink.order(self) -> ((Int, Str, Int), Str, Str) {
-  (@to.order(), @on.division[..], @on.printed[..])
-}
-
-pub proof fn old_links_are_left_alone(published: Table, dockets: List<Docket>) {
+pub proof fn old_links_are_left_alone(
+  published: Table,
+  reported: Set<StrayLink>,
+  dockets: List<Docket>,
+) {
   require every docket in dockets { are_all_old(docket.consolidated_with, published) }
 
-  claim relink(published, dockets).dockets == dockets
-  claim relink(published, dockets).strays.is_empty()
+  claim relink(published, reported, dockets).dockets == dockets
+  claim relink(published, reported, dockets).strays.is_empty()
 
   prove every docket in dockets {
-    old_links(published, docket.consolidated_with) == docket.consolidated_with
+    old_links(published, reported, docket.number, docket.consolidated_with)
+      == docket.consolidated_with
   } by {
-    all_old_links_stay(published, docket.consolidated_with)
+    all_old_links_stay(published, reported, docket.number, docket.consolidated_with)
   }
 
-  prove if relink(published, dockets).strays.first() is some(stray) {
-    relink(published, dockets).strays.has(stray)
+  prove if relink(published, reported, dockets).strays.first() is some(stray) {
+    relink(published, reported, dockets).strays.has(stray)
   }
 }
 
-proof fn all_old_links_stay(published: Table, links: [OldNumber]) {
+proof fn all_old_links_stay(
+  published: Table,
+  reported: Set<StrayLink>,
+  on: OldNumber,
+  links: [OldNumber],
+) {
   require are_all_old(links, published)
 
-  claim old_links(published, links) == links
+  claim old_links(published, reported, on, links) == links
 
-  if links.size > 0 { all_old_links_stay(published, links[..links.size - 1]) }
+  if links.size > 0 {
+    all_old_links_stay(published, reported, on, links[..links.size - 1])
+  }
 }
 
-// An edition is made from what `relink` returns, and `first_strays` puts the strays in order.
+// An edition is made from what `relink` returns, and it puts the strays in order.
 pub proof fn a_new_number_is_as_good_as_its_lead(
   published: Table,
+  reported: Set<StrayLink>,
   a: List<Docket>,
   b: List<Docket>,
 ) {
   require published.has_none_that_reads_as_new()
-  require a.size == b.size and every at, docket in a { has_leads_for(b[at], docket, published) }
-  require relink(published, a) returns _ and relink(published, b) returns _
+  require a.size == b.size
+  require every at, docket in a { has_leads_for(b[at], docket, published, reported) }
+  require relink(published, reported, a) returns _ and relink(published, reported, b) returns _
 
-  claim relink(published, a).dockets == relink(published, b).dockets
+  claim relink(published, reported, a).dockets == relink(published, reported, b).dockets
   claim every stray: StrayLink {
-    relink(published, a).strays.has(stray) == relink(published, b).strays.has(stray)
+    relink(published, reported, a).strays.has(stray)
+      == relink(published, reported, b).strays.has(stray)
   }
 
   prove every at in 0..a.size {
-    old_links(published, a[at].consolidated_with) == old_links(published, b[at].consolidated_with)
+    old_links(published, reported, a[at].number, a[at].consolidated_with)
+        == old_links(published, reported, b[at].number, b[at].consolidated_with)
       and every stray: StrayLink {
-        is_stray_on(a[at], stray, published) == is_stray_on(b[at], stray, published)
+        is_stray_on(a[at], stray, published, reported)
+          == is_stray_on(b[at], stray, published, reported)
       }
   } by {
-    leads_change_nothing(published, a[at], b[at])
+    leads_change_nothing(published, reported, a[at], b[at])
   }
 }
 
-proof fn leads_change_nothing(published: Table, a: Docket, b: Docket) {
-  require published.has_none_that_reads_as_new() and has_leads_for(b, a, published)
+proof fn leads_change_nothing(published: Table, reported: Set<StrayLink>, a: Docket, b: Docket) {
+  require published.has_none_that_reads_as_new() and has_leads_for(b, a, published, reported)
 
-  claim old_links(published, a.consolidated_with) == old_links(published, b.consolidated_with)
+  claim old_links(published, reported, a.number, a.consolidated_with)
+    == old_links(published, reported, b.number, b.consolidated_with)
   claim every stray: StrayLink {
-    is_stray_on(a, stray, published) == is_stray_on(b, stray, published)
+    is_stray_on(a, stray, published, reported) == is_stray_on(b, stray, published, reported)
   }
 
   prove every at, link in a.consolidated_with {
-    old_link(published, link) == old_link(published, b.consolidated_with[at])
+    old_link(published, reported, a.number, link)
+      == old_link(published, reported, a.number, b.consolidated_with[at])
   }
 }
 
-// `other` is the same docket, but any of its links to a published number may give the lead instead.
-spec fn has_leads_for(other: Docket, docket: Docket, published: Table) -> Bool {
+// `other` is the same docket, but any of its unreported links to a published number may give the
+// lead instead.
+spec fn has_leads_for(
+  other: Docket,
+  docket: Docket,
+  published: Table,
+  reported: Set<StrayLink>,
+) -> Bool {
   other == Docket { ..docket, consolidated_with: other.consolidated_with }
     and other.consolidated_with.size == docket.consolidated_with.size
     and every at, link in docket.consolidated_with {
-      other.consolidated_with[at] == link or leads_to(link, other.consolidated_with[at], published)
+      other.consolidated_with[at] == link
+        or leads_to(docket.number, link, other.consolidated_with[at], published, reported)
     }
 }

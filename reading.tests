@@ -144,6 +144,7 @@ test "whatever the service answers, reading back doesn't panic" (saved: SavedTab
     ..saved,
     row_count: saved.rows.size,
     unplaced_count: saved.unplaced.size,
+    stray_link_count: saved.stray_links.size,
     numbers_in_conflict: saved.conflicts.sum(numbers => numbers.size),
   }
 

@@ -27,6 +27,7 @@ pub type Edition = tables.Edition
 pub type Row = tables.Row
 pub type Lookup = tables.Lookup
 pub type Reason = tables.Reason
+pub type StrayLink = tables.StrayLink
 pub type SavedTable = saving.SavedTable
 pub type UnplacedRow = saving.UnplacedRow
 pub type SavedReason = saving.SavedReason
@@ -158,7 +159,8 @@ pub fn prepare_supplement(code: DivisionCode) -> Table fails ReadError | Prepare
         any Records.read_dockets(b) returned :found(second) {
           read == code
             and published.former_divisions == (a, b)
-            and relink(published, first + second) is Relinked { dockets, strays }
+            and relink(published, published.reported_links(), first + second)
+              is Relinked { dockets, strays }
             and identical(result, next_edition(published, dockets, strays))
         }
       }
@@ -194,7 +196,7 @@ pub fn prepare_supplement(code: DivisionCode) -> Table fails ReadError | Prepare
     fail :misnumbered_docket(docket.number)
   }
 
-  Relinked { dockets, strays } = relink(published, both)
+  Relinked { dockets, strays } = relink(published, published.reported_links(), both)
   prove every docket in dockets {
     not reads_as_new(docket.number, code)
       and every link in docket.consolidated_with { not reads_as_new(link, code) }

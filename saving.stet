@@ -5,7 +5,7 @@ import ./dockets { Fault }
 import ./numbers {
   DivisionCode, Merger, NewNumber, OldNumber, filing_order, looks_new, reads_as_new,
 }
-import ./tables { Case, Edition, Reason, Row, Table }
+import ./tables { Case, Edition, Reason, Row, StrayLink, Table }
 
 // One whole edition. The counts are saved apart from the lists, since nothing else would show that
 // the last rows of a sequence had been lost.
@@ -15,9 +15,11 @@ pub data SavedTable {
   edition: Edition,
   rows: List<Row>,
   unplaced: List<UnplacedRow>,
+  stray_links: List<StrayLink>,
   conflicts: List<List<NewNumber>>,
   row_count: Size,
   unplaced_count: Size,
+  stray_link_count: Size,
   numbers_in_conflict: Int,
 }
 
@@ -35,6 +37,7 @@ pub fn saved_form(table: Table) -> SavedTable {
   claim result.division == table.division and result.former_divisions == table.former_divisions
   claim result.edition == table.edition and result.rows == table.rows()
   claim result.conflicts == table.conflicts
+  claim every link: StrayLink { result.stray_links.has(link) == table.stray_links.has(link) }
   claim every former: OldNumber {
     table.unplaced.has(former) == any row in result.unplaced { row.former == former }
   }
@@ -50,9 +53,11 @@ pub fn saved_form(table: Table) -> SavedTable {
     edition: table.edition,
     row_count: rows.size,
     unplaced_count: unplaced.size,
+    stray_link_count: table.stray_links.size,
     numbers_in_conflict: table.conflicts.sum(numbers => numbers.size),
     rows,
     unplaced,
+    stray_links: table.stray_links.keys(),
     conflicts: table.conflicts,
   }
 }
@@ -75,6 +80,10 @@ pub fn restore(saved: SavedTable) -> Table fails Damage {
 
   claim if succeeds {
     has_just(result, saved.rows) and reports_just(result, saved.unplaced)
+  }
+
+  claim if succeeds {
+    every link: StrayLink { result.stray_links.has(link) == saved.stray_links.has(link) }
   }
 
   claim if succeeds { saved.rows.size == saved.row_count }
@@ -103,6 +112,9 @@ pub fn restore(saved: SavedTable) -> Table fails Damage {
   check_conflicts(table, saved.conflicts)
   table.set_conflicts(saved.conflicts)
   restore_unplaced(edit table, saved.unplaced)
+  table.set_stray_links(saved.stray_links)
+  check_count("stray links", saved.stray_links.size, saved.stray_link_count)
+  check_count("different stray links", table.stray_links.size, saved.stray_link_count)
   table
 }
 
@@ -223,6 +235,7 @@ pub spec fn has_same_cases(a: Table, b: Table) -> Bool {
 pub proof fn saved_table_reads_back(table: Table) {
   claim if restore(saved_form(table)) returns back {
     has_same_cases(back, table)
+      and (every link: StrayLink { back.stray_links.has(link) == table.stray_links.has(link) })
       and every former: OldNumber { back.unplaced.has(former) == table.unplaced.has(former) }
   }
 }

@@ -3,10 +3,10 @@
 
 import ./consolidation { Grouping, Record, group, no_link_leaves }
 import ./dockets { Docket, Fault, has_fault, has_no_fault, is_justified, is_linked_to, is_listed }
-import ./links { Relinked, StrayLink, number_given, relink }
+import ./links { Relinked, number_given, relink }
 import ./numbers { NewNumber, OldNumber }
 import ./saving { saved_reason }
-import ./tables { Case, Table }
+import ./tables { Case, StrayLink, Table }
 
 // The published numbers of each group that has any, by the position of the group's head.
 type GroupNumbers = Map<Size, Frozen<List<NewNumber>>>
@@ -49,7 +49,8 @@ pub fn next_edition(published: Table, dockets: [Docket], strays: [StrayLink]) ->
     }
   }
 
-  // No case is placed while it has a link to an unpublished number.
+  // Each stray link is reported, and no case is placed while it has one.
+  claim every stray: StrayLink { result.stray_links.has(stray) == strays.has(stray) }
   claim every stray in strays { not is_new(stray.on, result, published) }
 
   // No number goes to an unrelated case, so none is reused.
@@ -71,7 +72,8 @@ pub fn next_edition(published: Table, dockets: [Docket], strays: [StrayLink]) ->
 
   grouping = group_with_published(published, dockets)
   group_numbers = published_numbers(published, grouping)
-  table = place_waiting(published, grouping, group_numbers, first_strays(strays, grouping))
+  var table = place_waiting(published, grouping, group_numbers, first_strays(strays, grouping))
+  table.set_stray_links(strays)
   prove every former: OldNumber {
     if grouping.positions.get(former) is some(at) {
       grouping.records[at].number == former
@@ -105,8 +107,10 @@ pub fn next_edition(published: Table, dockets: [Docket], strays: [StrayLink]) ->
 }
 
 // A case that's placed with a link to a new number gets that number, which was already in print.
+// So a link that was reported keeps its own case waiting.
 pub proof fn a_case_gets_the_number_that_its_link_gives(
   published: Table,
+  reported: Set<StrayLink>,
   listed: List<Docket>,
   current: Relinked,
   table: Table,
@@ -115,17 +119,21 @@ pub proof fn a_case_gets_the_number_that_its_link_gives(
 ) {
   require listed.has(docket) and docket.consolidated_with.has(link)
 
-  require relink(published, listed) returns _ and current == relink(published, listed)
+  require relink(published, reported, listed) returns _
+    and current == relink(published, reported, listed)
   require next_edition(published, current.dockets, current.strays) returns _
   require identical(table, next_edition(published, current.dockets, current.strays))
 
   claim if number_given(link, published) is some(merged)
       and is_new(docket.number, table, published) {
-    published.entry(merged) is not none and table.resolve(:former(docket.number)) == merged
+    published.entry(merged) is not none
+      and not reported.has(StrayLink { on: docket.number, to: merged })
+      and table.resolve(:former(docket.number)) == merged
   }
 
   if number_given(link, published) is some(merged) and listed.find(docket) is some(at) {
-    if published.entry(merged) is some(entry) {
+    if published.entry(merged) is some(entry)
+        and not reported.has(StrayLink { on: docket.number, to: merged }) {
       prove current.dockets[at].consolidated_with.has(entry.lead)
       prove table.resolve(:former(entry.lead)) == merged
     } else {
@@ -524,7 +532,10 @@ fn has_same_report(a: Table, b: Table) -> Bool {
     every former: OldNumber { a.unplaced.has(former) == b.unplaced.has(former) }
   }
 
-  a.conflicts == b.conflicts
+  claim if result { a.stray_links == b.stray_links }
+
+  a.stray_links == b.stray_links
+    and a.conflicts == b.conflicts
     and a.unplaced.map((number, reason) => (number, saved_reason(reason)))
       == b.unplaced.map((number, reason) => (number, saved_reason(reason)))
 }

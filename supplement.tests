@@ -264,8 +264,9 @@ test "a link to an unpublished number holds back its group, and no other, until 
   expect second.edition == 2 and row_texts(second)[3..] == ["N4 00003 lead"]
   expect report_lines(second) == [
     no_date,
-    "N3 (North): N3 (North) is linked to 00099, which is in no earlier edition",
-    "S3 (South): N3 (North) is linked to 00099, which is in no earlier edition",
+    held_line(north("N3"), north("N3"), "00099"),
+    held_line(south("S3"), north("N3"), "00099"),
+    stray_line(north("N3"), "00099"),
   ]
 
   expect second.look_up("CEN-2019-CV-00099") == :unknown
@@ -277,7 +278,7 @@ test "a link to an unpublished number holds back its group, and no other, until 
   expect prepare_supplement("CEN").members(cv(1)) == [north("N1"), north("N3"), south("S3")]
 }
 
-test "a link doesn't reach a number that the same edition gives out, but does in the next" {
+test "a link doesn't reach a number that the same edition gives out, nor in the next" {
   _ = publish_first()
   Records.load([civil(north("N3"), "2019-07-02", [cen("00003")]), civil(north("N4"), "2019-07-01")])
   second = prepare_supplement("CEN")
@@ -286,14 +287,17 @@ test "a link doesn't reach a number that the same edition gives out, but does in
   expect second.members(cv(3)) == [north("N4")]
   publish(second)
   expect_same_answers(read_back("CEN"), second)
-  expect prepare_supplement("CEN").members(cv(3)) == [north("N4"), north("N3")]
+  expect prepare_supplement("CEN").members(cv(3)) == [north("N4")]
 }
 
 test "placed cases' links to an unpublished number join nothing, and only hold back the waiting" {
   first = publish_first()
   amend(civil(north("N1"), "2019-03-01", [cen("00099")]))
   amend(civil(south("S1"), "2019-05-01", [cen("00099")]))
-  expect_same_answers(prepare_supplement("CEN"), first)
+  second = prepare_supplement("CEN")
+  expect second.rows() == first.rows()
+  expect report_lines(second)
+    == [no_date, stray_line(north("N1"), "00099"), stray_line(south("S1"), "00099")]
 
   Records.load([civil(south("S3"), "2019-07-01", [north("N2")])])
   table = prepare_supplement("CEN")
@@ -403,6 +407,32 @@ test "a placed docket's mistyped link is reported until an edition is published 
   amend(mistyped)
   fifth = publish_next()
   expect fifth.edition == 5 and fifth.conflicts == [[cv(1), cv(3)]]
+}
+
+test "a stray link that's missing or repeated is damage" {
+  _ = publish_mistyped_link()
+  saved = Records.saved_table("CEN") else panic("it was published")
+  twice = saved.stray_links + saved.stray_links
+  Records.read_table.answer_next(
+    :found(
+      each(
+        SavedTable { ..saved, stray_links: [] },
+        SavedTable { ..saved, stray_links: twice },
+        SavedTable { ..saved, stray_links: twice, stray_link_count: 2 },
+      )
+    )
+  )
+
+  expect prepare_supplement("CEN") fails :damaged(_)
+}
+
+test "a link that an older table only named in a reason doesn't count either" {
+  second = publish_mistyped_link()
+  saved = Records.saved_table("CEN") else panic("it was published")
+  older = SavedTable { ..saved, stray_links: [], stray_link_count: 0 }
+  Records.read_table.answer_next(:found(older))
+  third = prepare_supplement("CEN")
+  expect third.edition == 3 and third.rows() == second.rows() and third.report() == second.report()
 }
 
 // Both are edition 2. The first has N3 as 00003, and the second has S3 there.

@@ -30,10 +30,20 @@ pub data Row {
   edition: Edition,
 }
 
+// A link on a docket to a new number that wasn't published when the link was first reported. It's
+// probably mistyped, so it doesn't count even once that number is given out.
+pub data StrayLink { on: OldNumber, to: NewNumber }
+
+// Returns a key that doesn't depend on how links are spelled, or how the service lists them.
+internal fn StrayLink.order(self) -> ((Int, Str, Int), Str, Str) {
+  (@to.order(), @on.division[..], @on.printed[..])
+}
+
+const too_early = "wasn't published when the link was first reported"
+
 // Why an old number has no new one. It has a fault itself, or it's consolidated with a number that
-// does, which leaves its group's lead in doubt, or a link in its group gives a new number that no
-// earlier edition has, or its group has several published numbers. That list may be long, so the
-// group's reasons share it.
+// does, which leaves its group's lead in doubt, or its group has a stray link, or its group has
+// several published numbers. That list may be long, so the group's reasons share it.
 pub type Reason =
   | faulty(Fault)
   | consolidated_with(OldNumber)
@@ -45,7 +55,7 @@ pub Reason is Shown {
     match self {
       :faulty(fault) => fault.explanation
       :consolidated_with(other) => "it's consolidated with {other}, which couldn't be placed"
-      :stray_link(on, to) => "{on} is linked to {to}, which is in no earlier edition"
+      :stray_link(on, to) => "{on} is linked to {to}, which {too_early}"
       :in_conflict(numbers) => "its group has several published numbers: {listed(numbers.value)}"
     }
   }
@@ -65,6 +75,8 @@ pub type Table {
   pub readonly former_divisions: (Text, Text),
   pub readonly edition: Edition = 1,
   pub readonly unplaced: Map<OldNumber, Reason> = Map(),
+  // These are in order of the new number, and then of the docket's division and text.
+  pub readonly stray_links: Set<StrayLink> = Set(),
   // Each has the published numbers of one group, in order of year, case type and serial.
   pub readonly conflicts: List<List<NewNumber>> = [],
   unplaced_dates: Map<OldNumber, time.Date> = Map(),
@@ -319,16 +331,32 @@ fn Table.in_filing_order(self, ids: [Id<Case>], first: OldNumber? = none) -> Lis
   })
 }
 
-// Returns a line for each number that couldn't be placed, with the reason, and then one for each
-// conflict.
+// Returns a line for each number that couldn't be placed, with the reason, then one for each stray
+// link, and then one for each conflict.
 pub fn Table.report(self) -> Text {
   var report = ""
   for number, reason in @unplaced { report.add("{number}: {reason}\n") }
+  for link in @stray_links {
+    report.add("{link.on}: its link to {link.to} doesn't count, since that number {too_early}\n")
+  }
+
   for numbers in @conflicts {
     report.add("{listed(numbers)}: these are consolidated, but each keeps its own cases\n")
   }
 
   report
+}
+
+// A table that was saved before `stray_links` was kept only names such links in its reasons.
+internal fn Table.reported_links(self) -> Set<StrayLink> {
+  claim every link in @stray_links { result.has(link) }
+
+  var links = @stray_links
+  for _, reason in @unplaced {
+    if reason is :stray_link(on, to) { links.add(StrayLink { on, to }) }
+  }
+
+  links
 }
 
 internal fn Table.empty(merger: Merger, edition: Edition = 1) -> Table {
@@ -363,6 +391,7 @@ internal fn Table.successor(self) -> Table {
     ..self,
     edition: @edition + 1,
     unplaced: Map(),
+    stray_links: Set(),
     conflicts: [],
     unplaced_dates: Map(),
     by_spelling,
@@ -437,6 +466,14 @@ internal fn Table.add_unplaced(edit self, number: OldNumber, reason: Reason, fil
   @unplaced[number] = reason
   if filed is some(date) { @unplaced_dates[number] = date }
   add_spelling(edit @by_spelling, number)
+}
+
+internal fn Table.set_stray_links(edit self, links: [StrayLink]) {
+  claim every link: StrayLink { @stray_links.has(link) == links.has(link) }
+  claim every former: OldNumber { @places_alike(old self, former) }
+  claim every number: NewNumber { @entry(number) == (old self).entry(number) }
+
+  @stray_links = Set.of(links.sorted_by(link => link.order()))
 }
 
 internal fn Table.set_conflicts(edit self, take conflicts: List<List<NewNumber>>) {
