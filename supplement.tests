@@ -435,6 +435,68 @@ test "a link that an older table only named in a reason doesn't count either" {
   expect third.edition == 3 and third.rows() == second.rows() and third.report() == second.report()
 }
 
+// Lists this docket in place of the one that has the number.
+fn relist(number: OldNumber, docket: Docket) {
+  :found(listed) = Records.read_dockets(number.division) else panic("it was loaded")
+  Records.replace_dockets(number.division, listed.filter(other => other.number != number))
+  Records.load([docket])
+}
+
+test "a docket whose number is tidied keeps its new number" {
+  _ = publish_first()
+  tidied = north(each("n1", "N1 "))
+  relist(north("N1"), civil(tidied, "2019-03-01"))
+  second = publish_next()
+  expect second.edition == 2 and second.newly_placed() == [tidied]
+  expect second.members(cv(1)) == [north("N1"), tidied] and second.look_up("N1") == :found(cv(1))
+  expect_same_answers(prepare_supplement("CEN"), second)
+}
+
+test "a number that reads the same is another case if both are listed, or in another division" {
+  _ = publish_first()
+  other = each(north("n1"), south("N1"))
+  if other.division == "South" and each(false, true) {
+    relist(north("N1"), civil(other, "2019-03-01"))
+  } else {
+    Records.load([civil(other, "2019-03-01")])
+  }
+
+  expect prepare_supplement("CEN").resolve(:former(other)) == cv(3)
+}
+
+test "a tidied number that reads as two placed cases makes a conflict" {
+  Records.load([civil(north("n1"), "2019-07-01")])
+  _ = publish_first()
+  Records.replace_dockets("North", [civil(north("N1 "), "2019-03-01")])
+  table = publish_next()
+  expect table.conflicts == [[cv(1), cv(3)]] and table.unplaced[north("N1 ")] is :in_conflict(_)
+}
+
+test "a tidied docket's fault holds back its group, but a link that reads the same is no docket" {
+  _ = publish_first()
+  Records.load([civil(south("S3"), "2019-07-01", [north("N1")])])
+  relist(north("N1"), undated(north("n1")))
+  expect prepare_supplement("CEN").unplaced.get(south("S3")) == :consolidated_with(north("n1"))
+
+  relist(north("n1"), civil(north("N3"), "2019-07-02", [north("n1")]))
+  table = prepare_supplement("CEN")
+  expect table.resolve(:former(south("S3"))) == cv(1)
+  expect table.unplaced[north("N3")] == :consolidated_with(north("n1"))
+}
+
+test "tidying a docket's number doesn't make its mistyped link count" {
+  second = publish_mistyped_link()
+  n3 = north("n3")
+  relist(north("N3"), civil(n3, "2019-07-01", [cen("00003")]))
+  third = publish_next()
+  expect third.rows() == second.rows()
+  expect report_lines(third) == [no_date, held_line(n3, n3, "00003"), stray_line(n3, "00003")]
+
+  // While n3 is listed, this is another docket.
+  Records.load([civil(north("N3"), "2019-07-03", [cen("00003")])])
+  expect prepare_supplement("CEN").members(cv(3)) == [north("N4"), north("N3")]
+}
+
 // Both are edition 2. The first has N3 as 00003, and the second has S3 there.
 fn rival_supplements() -> List<Table> {
   Records.load([civil(north("N3"), "2019-08-01")])
