@@ -57,6 +57,20 @@ fn change(edit rng: random.Rng, edit dockets: List<Docket>, has_new_links: Bool)
   list(dockets)
 }
 
+// Some dockets' numbers get more or fewer spaces, and now and then the old listing stays too.
+fn respell(edit rng: random.Rng, edit dockets: List<Docket>) {
+  for _ in 0..rng.below(5) {
+    docket = copy (rng.choice(dockets) else break)
+    printed = "{docket.number.printed.trim()}{" ".repeat(rng.below(3))}"
+    number = OldNumber { ..docket.number, printed }
+    if rng.below(4) > 0 { dockets.retain(other => other != docket) }
+    dockets.retain(other => other.number != number)
+    dockets.push(Docket { ..docket, number })
+  }
+
+  list(dockets)
+}
+
 fn list(dockets: [Docket]) {
   for division in ["North", "South"] {
     Records.replace_dockets(division, dockets.filter(docket => docket.number.division == division))
@@ -71,8 +85,16 @@ type Model {
   conflicts: List<List<NewNumber>> = [],
 }
 
-fn model_order(number: OldNumber, filed: time.Date?) -> (Int, Text, Int) {
-  (filed?.day else 0, number.division, number.printed.to_int() else panic("it's from number_at"))
+fn model_order(number: OldNumber, filed: time.Date?) -> (Int, Text, Int, Int) {
+  value = number.printed.trim().to_int() else panic("it's from number_at")
+  (filed?.day else 0, number.division, number.printed.size, value)
+}
+
+// `was` is no longer listed, and reads the same as this number of its own division.
+fn is_respelled(was: OldNumber, number: OldNumber, dockets: [Docket]) -> Bool {
+  was.division == number.division
+    and was.printed.trim() == number.printed.trim()
+    and not dockets.any(docket => docket.number == was)
 }
 
 fn sequence_order(number: NewNumber) -> (Int, Text, Int) {
@@ -84,8 +106,9 @@ fn date_of(dockets: [Docket], number: OldNumber) -> time.Date? {
 }
 
 // A link doesn't count if its number is unpublished, or if this edition reported it.
-fn Model.is_stray(self, on: OldNumber, to: NewNumber) -> Bool {
-  not @rows.any(row => row.merged == to) or @strays.has((on, to))
+fn Model.is_stray(self, dockets: [Docket], on: OldNumber, to: NewNumber) -> Bool {
+  not @rows.any(row => row.merged == to)
+    or @strays.any(((was, given)) => given == to and (was == on or is_respelled(was, on, dockets)))
 }
 
 fn Model.strays_on(self, dockets: [Docket]) -> List<(OldNumber, NewNumber)> {
@@ -93,7 +116,7 @@ fn Model.strays_on(self, dockets: [Docket]) -> List<(OldNumber, NewNumber)> {
   linkable_numbers().sorted_by(sequence_order).flat_map(to => {
     in_order
       .filter(docket => docket.consolidated_with.any(link => number_given(link) == to))
-      .filter(docket => @is_stray(docket.number, to))
+      .filter(docket => @is_stray(dockets, docket.number, to))
       .map(docket => (docket.number, to))
   })
 }
@@ -103,15 +126,21 @@ fn Model.cases_under(self, merged: NewNumber) -> List<OldNumber> {
 }
 
 // Returns the docket's number and those that it's linked to. A new number stands for all its cases.
-fn Model.named_by(self, docket: Docket) -> List<OldNumber> {
-  [docket.number] + docket.consolidated_with.flat_map(link => {
+fn Model.named_by(self, dockets: [Docket], docket: Docket) -> List<OldNumber> {
+  placed = @rows.map(row => row.former)
+  earlier = placed.filter(was => {
+    not placed.has(docket.number) and is_respelled(was, docket.number, dockets)
+  })
+
+  [docket.number] + earlier + docket.consolidated_with.flat_map(link => {
     merged = number_given(link) else return [link]
-    if @is_stray(docket.number, merged) { [] } else { @cases_under(merged) }
+    if @is_stray(dockets, docket.number, merged) { [] } else { @cases_under(merged) }
   })
 }
 
 fn Model.group(self, dockets: [Docket], number: OldNumber) -> Set<OldNumber> {
-  linked = dockets.map(docket => @named_by(docket)) + @rows.map(row => @cases_under(row.merged))
+  linked =
+    dockets.map(docket => @named_by(dockets, docket)) + @rows.map(row => @cases_under(row.merged))
   var members = Set.of([number])
   loop {
     size = members.size
@@ -129,7 +158,7 @@ fn model_numbers(rows: [Row], members: Set<OldNumber>) -> List<NewNumber> {
 }
 
 fn Model.next(self, dockets: [Docket]) -> Model {
-  named = Set.of(dockets.flat_map(docket => @named_by(docket))).keys()
+  named = Set.of(dockets.flat_map(docket => @named_by(dockets, docket))).keys()
   waiting = named
     .filter(number => not @rows.any(row => row.former == number))
     .sorted_by(number => model_order(number, date_of(dockets, number)))
@@ -204,9 +233,11 @@ fn expect_as_modeled(table: Table, model: Model) {
 
 test "each edition matches the model, and reads back in any order" (seed: u64) {
   has_new_links = each(false, true)
+  is_respelling = each(false, true)
   var rng = random.new(seed), dockets = List<Docket>(), model = Model {}
   for round in 0..5 {
     change(edit rng, edit dockets, has_new_links and round > 0)
+    if is_respelling { respell(edit rng, edit dockets) }
     table = if round == 0 {
       renumbering.prepare(merger())
     } else {
@@ -293,5 +324,33 @@ test "a link that's older than its number does no more than one to a number that
     expect table.rows() == harmless.rows() and table.conflicts == harmless.conflicts
     expect table.unplaced.keys() == harmless.unplaced.keys()
     renumbering.publish(table)
+  }
+}
+
+fn new_numbers(table: Table) -> Set<NewNumber> { Set.of(table.rows().map(row => row.merged)) }
+
+test "however placed dockets are respelled, none gets a second new number" (seed: u64) {
+  var rng = random.new(seed), dockets = List<Docket>()
+  change(edit rng, edit dockets, false)
+  renumbering.publish(renumbering.prepare(merger()))
+  for _ in 0..4 {
+    change(edit rng, edit dockets, true)
+    published = renumbering.read_back("CEN")
+    untouched = renumbering.prepare_supplement("CEN")
+    list(dockets.map(docket => {
+      if published.resolve(:former(docket.number)) is none { return docket }
+      printed = "{[" ", "\u{feff}", "\u{a0}"][rng.below(3)]}{docket.number.printed}"
+      Docket { ..docket, number: OldNumber { ..docket.number, printed } }
+    }))
+
+    table = renumbering.prepare_supplement("CEN")
+    expect new_numbers(table) == new_numbers(untouched)
+    for row in table.rows() {
+      printed = row.former.printed.chars.filter(c => c.is_digit()).map(c => "{c}").join("")
+      was = published.resolve(:former(OldNumber { ..row.former, printed }))
+      expect was is none or was == row.merged
+    }
+
+    renumbering.publish(untouched)
   }
 }
