@@ -24,9 +24,10 @@ None.
 - A case's year is the one on its docket, even if it was filed in another.
 - Cases filed on the same day go by division name, and then by number, shorter ones first. That also picks a lead in a tie, but a published lead only gives way to a case that was filed on an earlier day.
 - Rows, members and an edition's placed numbers are in filing order, by the dates when placed. Among members the lead is first, even in a tie.
-- A link counts in both directions and through other cases. One that gives an old number has to spell the division and the number exactly as the docket does, and so does a call of `resolve`. So `CV-7` and `cv-7` in one division are two cases.
+- A link counts in both directions and through other cases. One that gives an old number has to spell the division and the number exactly as the docket does, and so does a call of `resolve`. So `CV-7` and `cv-7` in one division are two cases, unless one is a tidied number, as in README.md's limits.
 - In a supplement, a link gives a new number if its text reads as one with the merged division's code, as `look_up` would read it. Its own division makes no difference, and nor does whether its docket's case is placed. A number with another court's code is an old number.
 - A link to a number that no earlier edition has is stray, even if the edition being prepared gives that number out. It isn't listed as unplaced itself. Stray links go by their new number, and then by their docket's division and text, and a docket's links to one number share a line. The waiting are reported with their group's first, unless a number in their group has a fault.
+- A stray link stays stray if its docket's number is tidied. That's when the number that it was reported under is no longer listed, and a docket of that division that reads the same has the link.
 - Case types, and the text that `look_up` weighs, are compared as they read. Capitals, invisible characters, the kind or amount of space, and how an accented letter is stored make no difference. So `cv` and `CV` share a sequence, which is printed in capitals.
 - A docket has a fault if its number or case type is blank, it has no filing date, or its year doesn't have four digits. Text is blank if it has only space and invisible characters.
 - A docket may be listed more than once, and all of its links count. If the year, case type or filing date differ, that's a fault.
@@ -41,5 +42,5 @@ None.
 - A report whose lines only change places has changed, and makes a new edition.
 - It makes no difference to a table which of its two divisions is named first.
 - A saved table's lines may come back in any order. It's also damaged if part of its report is missing or repeated, if it's another code's, or if it breaks a rule above in a way that the table alone shows.
-- A late case with the same text as a placed one makes that text ambiguous from then on. The placed case still resolves as before.
+- A late case with the same text as a placed one, unless it joins that case, makes that text ambiguous from then on. The placed case still resolves as before.
 - A first edition that's prepared again only counts as the same if its dates are too, including those of members and of held-back cases.

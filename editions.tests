@@ -85,9 +85,8 @@ type Model {
   conflicts: List<List<NewNumber>> = [],
 }
 
-fn model_order(number: OldNumber, filed: time.Date?) -> (Int, Text, Int, Int) {
-  value = number.printed.trim().to_int() else panic("it's from number_at")
-  (filed?.day else 0, number.division, number.printed.size, value)
+fn model_order(number: OldNumber, filed: time.Date?) -> (Int, Text, Int, Text) {
+  (filed?.day else 0, number.division, number.printed.size, number.printed)
 }
 
 // `was` is no longer listed, and reads the same as this number of its own division.

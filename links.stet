@@ -4,9 +4,16 @@
 import ./dockets { Docket }
 import ./numbers { NewNumber, OldNumber, as_new, plain_spelling, reads_as_new }
 import ./tables { StrayLink, Table }
+import ./tidying { link_tidied, still_reported }
 
 // Dockets whose links all give old numbers, and the stray links that were taken off them.
 pub data Relinked { dockets: List<Docket>, strays: List<StrayLink> }
+
+// Returns the dockets with all the links that count in a supplement.
+pub fn current_links(published: Table, take dockets: List<Docket>) -> Relinked {
+  listed = Set.of(dockets.map(docket => docket.number))
+  relink(published, still_reported(published, listed), link_tidied(published, listed, dockets))
+}
 
 // A link is stray if its number is unpublished, or if it's among the `reported`.
 pub fn relink(published: Table, reported: Set<StrayLink>, take dockets: List<Docket>) -> Relinked {

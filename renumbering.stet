@@ -5,7 +5,7 @@ pub module
 
 import ./assignment { assign_numbers }
 import ./dockets { is_linked_to, is_listed }
-import ./links { Relinked, relink }
+import ./links { Relinked, current_links }
 import ./numbers { looks_new, reads_as_new }
 import ./saving { restore, saved_form }
 import ./supplement { next_edition }
@@ -159,8 +159,7 @@ pub fn prepare_supplement(code: DivisionCode) -> Table fails ReadError | Prepare
         any Records.read_dockets(b) returned :found(second) {
           read == code
             and published.former_divisions == (a, b)
-            and relink(published, published.reported_links(), first + second)
-              is Relinked { dockets, strays }
+            and current_links(published, first + second) is Relinked { dockets, strays }
             and identical(result, next_edition(published, dockets, strays))
         }
       }
@@ -196,7 +195,7 @@ pub fn prepare_supplement(code: DivisionCode) -> Table fails ReadError | Prepare
     fail :misnumbered_docket(docket.number)
   }
 
-  Relinked { dockets, strays } = relink(published, published.reported_links(), both)
+  Relinked { dockets, strays } = current_links(published, both)
   prove every docket in dockets {
     not reads_as_new(docket.number, code)
       and every link in docket.consolidated_with { not reads_as_new(link, code) }

@@ -209,6 +209,16 @@ pub fn Table.look_up(self, printed: Str) -> Lookup {
   }
 }
 
+// Returns the placed and reported numbers whose text reads as this one's does, in any division.
+internal fn Table.spelled_like(self, number: OldNumber) -> read List<OldNumber>? {
+  claim every former: OldNumber {
+    (result is some(alike) and alike.has(former))
+      == (@has(former) and plain_spelling(former.printed) == plain_spelling(number.printed))
+  }
+
+  @by_spelling.get(plain_spelling(number.printed))
+}
+
 internal fn Table.filing_date(self, former: OldNumber) -> time.Date? {
   if @case(former) is some(case) { case.filed } else { try @unplaced_dates.get(former) }
 }
