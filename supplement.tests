@@ -532,6 +532,42 @@ test "a service that lacks the edition before it refuses a supplement" {
   }
 }
 
+test "a supplement from a rehearsal copy is refused by a service with another first edition" {
+  _ = publish_first()
+  Records.load([civil(north("N3"), "2019-07-01")])
+  second = prepare_supplement("CEN")
+  with Records = renumbering.FakeRecords.new() {
+    Records.load(first_dockets() + [civil(south("S0"), "2019-01-01")])
+    other = prepare(merger())
+    publish(other)
+    expect row_texts(other)[..2] == ["S0 00001 lead", "N1 00002 lead"]
+    expect publish(second) fails :has_other_table
+    expect_same_answers(read_back("CEN"), other)
+  }
+
+  publish(second)
+  publish(second)
+  publish(read_back("CEN"))
+  expect_same_answers(read_back("CEN"), second)
+}
+
+test "a supplement that was held while the service went back to a backup is refused" {
+  _ = publish_first()
+  backup = Records.saved_table("CEN") else panic("it was published")
+  late = [civil(north("N3"), "2019-08-01"), civil(south("S3"), "2019-07-01")]
+  Records.load(late[..1])
+  expect row_texts(publish_next())[3..] == ["N3 00003 lead"]
+  Records.load(late[1..])
+  held = prepare_supplement("CEN")
+  with Records = renumbering.FakeRecords.new() {
+    Records.load(first_dockets() + late)
+    expect Records.write_table(backup) == :saved
+    expect row_texts(publish_next())[3..] == ["S3 00003 lead", "N3 00004 lead"]
+    expect held.edition == 3 and publish(held) fails :has_other_table
+    expect read_back("CEN").resolve(:former(south("S3"))) == cv(3)
+  }
+}
+
 fn try_to_publish(table: Table) -> Bool {
   publish(table) catch _ { return false }
   true
