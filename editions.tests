@@ -2,7 +2,7 @@
 
 import random
 import time
-import ./renumbering { Docket, NewNumber, OldNumber, Reason, Records, Row, Table }
+import ./renumbering { Docket, NewNumber, OldNumber, Reason, Records, Row, SavedTable, Table }
 import ./samples { cv, expect_same_answers, merger, north, south }
 
 with renumbering
@@ -351,5 +351,54 @@ test "however placed dockets are respelled, none gets a second new number" (seed
     }
 
     renumbering.publish(untouched)
+  }
+}
+
+data Published { table: Table, saved: SavedTable }
+
+// Publishes an edition for each seed, on a service of its own. Runs whose seeds begin alike share
+// those editions, as a service does with its backup.
+fn run_of(seeds: [u64]) -> List<Published> {
+  var dockets = List<Docket>(), run = List<Published>()
+  with Records = renumbering.FakeRecords.new() {
+    for at, seed in seeds {
+      var rng = random.new(seed)
+      change(edit rng, edit dockets, at > 0)
+      table = if at == 0 {
+        renumbering.prepare(merger())
+      } else {
+        renumbering.prepare_supplement("CEN")
+      }
+
+      renumbering.publish(table)
+      saved = Records.saved_table("CEN") else panic("it was published")
+      if run.last()?.saved != saved { run.push(Published { table, saved }) }
+    }
+  }
+
+  run
+}
+
+test "an edition is saved just over the table that it was made from, on any service" (seed: u64) {
+  var rng = random.new(seed)
+  seeds = List.filled_by(4, _ => u64(rng.below(1000)))
+  fork = rng.below(4)
+  ours = run_of(seeds)
+  theirs = run_of(List.filled_by(4, at => if at == fork { seeds[at] + 1 } else { seeds[at] }))
+  for at, edition in ours {
+    made_from = ours.get(at - 1)?.saved
+    for count in 0..=theirs.size {
+      with Records = renumbering.FakeRecords.new() {
+        for earlier in theirs[..count] { renumbering.publish(earlier.table) }
+        latest = Records.saved_table("CEN")
+        if latest == made_from or latest == edition.saved {
+          renumbering.publish(edition.table)
+          expect Records.saved_table("CEN") == edition.saved
+        } else {
+          expect renumbering.publish(edition.table) fails :has_other_table
+          expect Records.saved_table("CEN") == latest
+        }
+      }
+    }
   }
 }
