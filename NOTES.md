@@ -13,7 +13,7 @@ None.
 7. Looking up the text of an old number never leads to some other case.
 8. Once published, an old number resolves to the same new number in every later edition, and no new number is withdrawn or reused.
 9. A table that's read back answers everything as it did when published, report included.
-10. An edition is saved whole or not at all, and only over the one that it was made from.
+10. An edition is saved whole or not at all, and only over the very table that it was made from.
 11. No link stops a supplement, and a link to a new number is never a case itself. Unless it's stray, it gives the same edition as a link to the old number of its lead.
 12. A link that was reported as unpublished never joins cases while it stays on its docket.
 

@@ -28,7 +28,7 @@ pub fn add_late_cases() -> Table {
 | `prepare(merger)` | Reads both dockets and returns the first edition. It writes nothing. |
 | `read_back(code)` | Returns the latest published edition, without reading dockets. It fails if there's none, or it can't be read, or it's damaged. |
 | `prepare_supplement(code)` | Returns the next edition, from the published one and the current dockets. If neither the rows nor the report would change, that's the published edition itself. It writes nothing. |
-| `publish(table)` | Saves an edition over the one that it was made from. It's safe to try again. After `:has_other_table`, prepare a fresh supplement. |
+| `publish(table)` | Saves an edition, but only over the very table that it was made from. It's safe to try again. After `:has_other_table`, prepare a fresh supplement. |
 | `table.resolve(number)` | Gives the new number for `:former(old_number)` or `:merged(new_number)`, or none. |
 | `table.look_up(text)` | Finds a number by its text alone: `:found`, `:ambiguous`, `:unplaced` or `:unknown`. |
 | `table.entry(new_number)` | Gives the lead case and its filing date. |
@@ -56,9 +56,11 @@ A link to a number that isn't published yet is *stray*, whether its docket is pl
 | several published numbers | are reported. The group is a *conflict*, even with nobody waiting, and each number keeps its cases. |
 
 ### Your provider
-It has to keep every field of a `SavedTable`, and give its lists back whole, in any order. Store the four counts as they're given, and don't work them out from the lists, since they're what shows a lost row. It has to check the latest edition and save the next in one step, as the comment on `write_table` says.
+It has to keep every field of a `SavedTable`, and give its lists back whole, in any order. Store the four counts as they're given, and don't work them out from the lists, since they're what shows a lost row.
 
-For a table that was saved without `stray_links`, give an empty list and a count of 0.
+It may only save a table if `table.follows(latest)`, and has to check and save in one step, as the comment on `write_table` says. Comparing edition numbers isn't enough. A service that makes the check itself can store `table.fingerprint()` with each edition, and save a supplement only if its `made_from` is the stored one.
+
+For a table that was saved without `made_from` and `stray_links`, give none, an empty list and a count of 0.
 
 ### Limits
 - A link to an old number has to spell the division and the number exactly as the docket does. A link to `cv-7` doesn't reach `CV-7`, which is numbered without it.

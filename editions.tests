@@ -252,6 +252,8 @@ test "each edition matches the model, and reads back in any order" (seed: u64) {
     rng.shuffle(edit saved.unplaced)
     rng.shuffle(edit saved.stray_links)
     rng.shuffle(edit saved.conflicts)
+    for edit numbers in saved.conflicts { rng.shuffle(edit numbers) }
+    expect saved.fingerprint() == Records.saved_table("CEN")?.fingerprint()
     Records.read_table.answer_next(:found(saved))
     expect_same_answers(renumbering.read_back("CEN"), table)
     expect_same_answers(renumbering.prepare_supplement("CEN"), table)

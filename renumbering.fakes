@@ -44,7 +44,7 @@ pub FakeRecords is Records {
   fn write_table(edit self, table: SavedTable) -> Records.write_table {
     latest = @tables.get(table.division)
     if latest == table { return :saved }
-    if (latest?.edition else 0) != table.edition - 1 { return :has_other_table }
+    if not table.follows(latest) { return :has_other_table }
     @tables[table.division] = table
     :saved
   }

@@ -44,10 +44,11 @@ pub port Records {
   // Its lists may be in any order. The limit is there for the same reason.
   read_table(division: Str) within 24h -> found(SavedTable) | not_published | failed(Text)
 
-  // Saves all of an edition or none of it, and only if the latest under its code is the one before
-  // it, or it's the first and there's none. That check and the write have to be one step. Writing
-  // the latest edition again, equal in every field, has to answer :saved, so that a retry is safe.
-  // Anything else has to be refused, since the saved numbers may be in print.
+  // Saves all of an edition or none of it, and only if `table.follows(latest)` for the latest under
+  // its code. Edition numbers aren't enough, since a backup or a rehearsal copy has the same ones.
+  // That check and the write have to be one step. Writing the latest edition again, equal in every
+  // field, has to answer :saved, so that a retry is safe. Anything else has to be refused, since
+  // the saved numbers may be in print.
   write_table(table: SavedTable) keeps within forever -> saved | has_other_table | failed(Text)
 }
 

@@ -42,7 +42,7 @@ pub fn expect_same_answers(a: Table, b: Table) {
   expect a.edition == b.edition and a.newly_placed() == b.newly_placed()
   expect a.rows() == b.rows() and a.report() == b.report()
   expect a.unplaced.entry_list() == b.unplaced.entry_list() and a.conflicts == b.conflicts
-  expect a.stray_links.keys() == b.stray_links.keys()
+  expect a.stray_links.keys() == b.stray_links.keys() and a.made_from == b.made_from
   for former in a.rows().map(row => row.former) + a.unplaced.keys() {
     expect a.look_up(former.printed) == b.look_up(former.printed)
     expect a.resolve(:former(former)) == b.resolve(:former(former))

@@ -1,5 +1,7 @@
 // A table as the records service keeps it, and how it's checked and rebuilt from that.
 
+import codec
+import sha256
 import time
 import ./dockets { Fault }
 import ./numbers {
@@ -13,6 +15,8 @@ pub data SavedTable {
   division: DivisionCode,
   former_divisions: (Text, Text),
   edition: Edition,
+  // The fingerprint of the table that a supplement was made from. A first edition has none.
+  made_from: Text?,
   rows: List<Row>,
   unplaced: List<UnplacedRow>,
   stray_links: List<StrayLink>,
@@ -33,10 +37,66 @@ pub type SavedReason =
   | stray_link(on: OldNumber, to: NewNumber)
   | in_conflict(first: NewNumber)
 
+// Returns true if this edition may be saved over `latest`, which is none if the service has no
+// table under its code.
+pub fn SavedTable.follows(self, latest: read SavedTable?) -> Bool {
+  before = latest else return @edition == 1
+  before.edition == @edition - 1 and @made_from == before.fingerprint()
+}
+
+// Returns 64 hex digits that tell this table from any other, whatever order its lists are in. A
+// service may store them, so they must never change for a given table.
+pub fn SavedTable.fingerprint(self) -> Text {
+  (first, second) = @former_divisions
+  var lines: List<Text> = [
+    "table {@division} {@edition} {if @made_from is some(text) { sized(text) } else { "none" }}",
+    "counts {@row_count} {@unplaced_count} {@stray_link_count} {@numbers_in_conflict}",
+    "division {sized(first)}",
+    "division {sized(second)}",
+  ]
+
+  for row in @rows {
+    Row { former, merged, is_lead, filed, edition } = row
+    lines.push("row {old_key(former)} {new_key(merged)} {is_lead} {filed.day_number()} {edition}")
+  }
+
+  for row in @unplaced {
+    day = if row.filed is some(date) { "{date.day_number()}" } else { "none" }
+    lines.push("unplaced {old_key(row.former)} {day} {reason_key(row.reason)}")
+  }
+
+  for link in @stray_links { lines.push("stray {old_key(link.on)} {new_key(link.to)}") }
+  for numbers in @conflicts {
+    lines.push("conflict {numbers.map(new_key).sorted().join(" ")}")
+  }
+
+  lines.sort()
+  var hash = sha256.Sha256.new()
+  for line in lines { hash.add(sized(line)) }
+
+  codec.hex(hash.digest())
+}
+
+// With its size in front, no text can pass for the end of one field and the start of the next.
+fn sized(text: Str) -> Text { "{text.size}:{text}" }
+
+fn old_key(number: OldNumber) -> Text { "{sized(number.division)} {sized(number.printed)}" }
+
+fn new_key(number: NewNumber) -> Text { sized(number.text()) }
+
+fn reason_key(reason: SavedReason) -> Text {
+  match reason {
+    :faulty(fault) => "faulty {fault.name}"
+    :consolidated_with(other) => "with {old_key(other)}"
+    :stray_link(on, to) => "stray {old_key(on)} {new_key(to)}"
+    :in_conflict(first) => "conflict {new_key(first)}"
+  }
+}
+
 pub fn saved_form(table: Table) -> SavedTable {
   claim result.division == table.division and result.former_divisions == table.former_divisions
   claim result.edition == table.edition and result.rows == table.rows()
-  claim result.conflicts == table.conflicts
+  claim result.made_from == table.made_from and result.conflicts == table.conflicts
   claim every link: StrayLink { result.stray_links.has(link) == table.stray_links.has(link) }
   claim every former: OldNumber {
     table.unplaced.has(former) == any row in result.unplaced { row.former == former }
@@ -51,6 +111,7 @@ pub fn saved_form(table: Table) -> SavedTable {
     division: table.division,
     former_divisions: table.former_divisions,
     edition: table.edition,
+    made_from: table.made_from,
     row_count: rows.size,
     unplaced_count: unplaced.size,
     stray_link_count: table.stray_links.size,
@@ -112,6 +173,7 @@ pub fn restore(saved: SavedTable) -> Table fails Damage {
   check_conflicts(table, saved.conflicts)
   table.set_conflicts(saved.conflicts)
   restore_unplaced(edit table, saved.unplaced)
+  table.set_made_from(saved.made_from)
   table.set_stray_links(saved.stray_links)
   check_count("stray links", saved.stray_links.size, saved.stray_link_count)
   check_count("different stray links", table.stray_links.size, saved.stray_link_count)

@@ -5,7 +5,7 @@ import ./consolidation { Grouping, Record, group, no_link_leaves }
 import ./dockets { Docket, Fault, has_fault, has_no_fault, is_justified, is_linked_to, is_listed }
 import ./links { Relinked, number_given, relink }
 import ./numbers { NewNumber, OldNumber }
-import ./saving { saved_reason }
+import ./saving { saved_form, saved_reason }
 import ./tables { Case, StrayLink, Table }
 
 // The published numbers of each group that has any, by the position of the group's head.
@@ -18,7 +18,9 @@ type GroupStrays = Map<Size, StrayLink>
 pub fn next_edition(published: Table, dockets: [Docket], strays: [StrayLink]) -> Table {
   claim result.division == published.division
   claim result.former_divisions == published.former_divisions
-  claim identical(result, published) or result.edition == published.edition + 1
+  claim identical(result, published)
+    or (result.edition == published.edition + 1
+      and result.made_from == saved_form(published).fingerprint())
 
   // What's in print stays true.
   claim every former: OldNumber {
@@ -99,11 +101,9 @@ pub fn next_edition(published: Table, dockets: [Docket], strays: [StrayLink]) ->
     }
   }
 
-  if table.newly_placed().is_empty() and has_same_report(table, published) {
-    published
-  } else {
-    table
-  }
+  if table.newly_placed().is_empty() and has_same_report(table, published) { return published }
+  table.set_made_from(saved_form(published).fingerprint())
+  table
 }
 
 // A case that's placed with a link to a new number gets that number, which was already in print.

@@ -426,13 +426,36 @@ test "a stray link that's missing or repeated is damage" {
   expect prepare_supplement("CEN") fails :damaged(_)
 }
 
-test "a link that an older table only named in a reason doesn't count either" {
+// This provider starts with a table in hand.
+type OlderRecords { latest: SavedTable, dockets: List<Docket> }
+
+OlderRecords is Records {
+  fn read_dockets(self, division: Str) -> Records.read_dockets {
+    :found(@dockets.filter(docket => docket.number.division == division))
+  }
+
+  fn read_table(self, _division: Str) -> Records.read_table { :found(@latest) }
+
+  fn write_table(edit self, table: SavedTable) -> Records.write_table {
+    if @latest != table and not table.follows(@latest) { return :has_other_table }
+    @latest = table
+    :saved
+  }
+}
+
+test "an older table can be added to, and a link that it only named in a reason doesn't count" {
   second = publish_mistyped_link()
   saved = Records.saved_table("CEN") else panic("it was published")
-  older = SavedTable { ..saved, stray_links: [], stray_link_count: 0 }
-  Records.read_table.answer_next(:found(older))
-  third = prepare_supplement("CEN")
-  expect third.edition == 3 and third.rows() == second.rows() and third.report() == second.report()
+  latest = SavedTable { ..saved, made_from: none, stray_links: [], stray_link_count: 0 }
+  expect not latest.follows(none)
+
+  dockets = first_dockets() + [civil(north("N3"), "2019-07-01", [cen("00003")])]
+  with Records = OlderRecords { latest, dockets } {
+    publish(read_back("CEN"))
+    third = publish_next()
+    expect third.edition == 3 and third.rows() == second.rows()
+    expect third.report() == second.report()
+  }
 }
 
 // Lists this docket in place of the one that has the number.

@@ -74,6 +74,8 @@ pub type Table {
   pub readonly division: DivisionCode,
   pub readonly former_divisions: (Text, Text),
   pub readonly edition: Edition = 1,
+  // The fingerprint of the table that a supplement was made from.
+  pub readonly made_from: Text? = none,
   pub readonly unplaced: Map<OldNumber, Reason> = Map(),
   // These are in order of the new number, and then of the docket's division and text.
   pub readonly stray_links: Set<StrayLink> = Set(),
@@ -476,6 +478,14 @@ internal fn Table.add_unplaced(edit self, number: OldNumber, reason: Reason, fil
   @unplaced[number] = reason
   if filed is some(date) { @unplaced_dates[number] = date }
   add_spelling(edit @by_spelling, number)
+}
+
+internal fn Table.set_made_from(edit self, take fingerprint: Text?) {
+  claim @made_from == old fingerprint
+  claim every former: OldNumber { @places_alike(old self, former) }
+  claim every number: NewNumber { @entry(number) == (old self).entry(number) }
+
+  @made_from = fingerprint
 }
 
 internal fn Table.set_stray_links(edit self, links: [StrayLink]) {

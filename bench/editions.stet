@@ -25,6 +25,7 @@ GrowingCourt is Records {
   }
 
   fn write_table(edit self, table: SavedTable) -> Records.write_table {
+    if not table.follows(@saved) { return :has_other_table }
     @saved = table
     :saved
   }

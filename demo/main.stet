@@ -19,7 +19,7 @@ SampleCourt is Records {
 
   fn write_table(edit self, table: SavedTable) -> Records.write_table {
     if @latest == table { return :saved }
-    if (@latest?.edition else 0) != table.edition - 1 { return :has_other_table }
+    if not table.follows(@latest) { return :has_other_table }
     @latest = table
     for row in table.rows {
       Console.print("{row.former} -> {row.merged}{if row.is_lead { "" } else { ", consolidated" }}")

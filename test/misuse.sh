@@ -19,4 +19,6 @@ is_refused not-public 'table = Table.empty(renumbering.Merger { first: "A", seco
 is_refused private-field 'table = Table { division: "CEN", former_divisions: ("A", "B") }'
 is_refused private-field 'table.division = "CEN"'
 is_refused private-field 'table.edition = 2'
+is_refused private-field 'table.made_from = none'
+is_refused private-field 'table.stray_links.clear()'
 is_refused private-field 'table.unplaced.clear()'
