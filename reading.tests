@@ -1,7 +1,9 @@
 // Reading a published table back, whole or damaged.
 
 import tasks
-import ./renumbering { Entry, Records, SavedTable, Table, prepare, publish, read_back }
+import ./renumbering {
+  Entry, Records, SavedTable, Table, prepare, prepare_supplement, publish, read_back,
+}
 import ./samples { civil, cv, date, expect_same_answers, first_dockets, merger, north, south }
 
 with renumbering
@@ -137,6 +139,52 @@ test "an old number that looks like a new one is damage" {
   var saved = first_saved()
   saved.rows[0].former = north("cen-2019-cv-2")
   expect read_as(saved) fails :damaged("cen-2019-cv-2 (North) looks like a new number")
+}
+
+fn expect_damaged(saved: SavedTable, why: Str) {
+  expect read_as(saved) fails :damaged(given) and given == why
+  Records.read_table.answer_next(:found(saved))
+  expect prepare_supplement("CEN") fails :damaged(given) and given == why
+}
+
+test "a case type that isn't as it was printed is damage" {
+  var saved = first_saved()
+  case_type = each("cv", "CV  ")
+  for edit row in saved.rows { row.merged.case_type = case_type }
+  expect_damaged(saved, "CEN-2019-{case_type}-00001 isn't spelled as a new number is")
+}
+
+test "two new numbers that were swapped are damage" {
+  var saved = first_saved()
+  for at, serial in [2, 1, 1] { saved.rows[at].merged = cv(serial) }
+  expect_damaged(saved, "CEN-2019-CV-00002 was given out before CEN-2019-CV-00001")
+}
+
+test "a placed number that's blank, or a third division's, is damage" {
+  var saved = first_saved()
+  saved.rows[0].former = north(each("", " \u{a0}"))
+  expect_damaged(saved, "{saved.rows[0].former} is blank, but isn't reported so")
+  saved.rows[0].former = north("N1")
+  saved.rows[0].former.division = "East"
+  expect_damaged(saved, "N1 (East) is in neither division")
+}
+
+test "a reason that blames a placed case is damage" {
+  var saved = first_saved()
+  saved.unplaced[0].reason = :consolidated_with(north("N1"))
+  saved.unplaced[0].filed = each(none, some(date("2019-07-01")))
+  expect_damaged(saved, "S2 (South) has a reason that can't be true")
+}
+
+test "a supplement's cases may have been filed before those with lower serials" {
+  _ = first_saved()
+  Records.load([civil(south("S3"), "2019-01-01", [south("S1")]), civil(north("N3"), "2019-02-01")])
+  second = prepare_supplement("CEN")
+  expect second.entry(cv(2))?.lead == south("S3") and second.entry(cv(3))?.lead == north("N3")
+  publish(second)
+  var saved = Records.saved_table("CEN") else panic("it was published")
+  saved.rows.swap(each(0..5), each(0..5))
+  expect_same_answers(read_as(saved), second)
 }
 
 test "whatever the service answers, reading back doesn't panic" (saved: SavedTable) {
