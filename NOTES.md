@@ -11,7 +11,7 @@ None.
 5. A new number that's printed reads back as the same number.
 6. No table is made unless both dockets were read, and nobody is told that it's saved unless the service said so.
 7. Looking up the text of an old number never leads to some other case.
-8. Once published, an old number resolves to the same new number in every later edition, and no new number is withdrawn or reused.
+8. Once published, an old number resolves to the same new number in every later edition, and no new number is withdrawn or reused. No number in print is given to another case.
 9. A table that's read back answers everything as it did when published, report included.
 10. An edition is saved whole or not at all, and only over the very table that it was made from.
 11. No link stops a supplement, and a link to a new number is never a case itself. Unless it's stray, it gives the same edition as a link to the old number of its lead.
@@ -41,6 +41,6 @@ None.
 - Conflicts go by their first number, in order of year, case type and serial. A group that has a fault is still a conflict, and a conflict ends when its links are removed.
 - A report whose lines only change places has changed, and makes a new edition.
 - It makes no difference to a table which of its two divisions is named first.
-- A saved table's lines may come back in any order. It's also damaged if part of its report is missing or repeated, if it's another code's, or if it breaks a rule above in a way that the table alone shows.
+- A saved table's lines may come back in any order. It's also damaged if part of its report is missing or repeated, if it's another code's, or if no run of editions on any dockets could give it.
 - A late case with the same text as a placed one, unless it joins that case, makes that text ambiguous from then on. The placed case still resolves as before.
 - A first edition that's prepared again only counts as the same if its dates are too, including those of members and of held-back cases.

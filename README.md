@@ -125,13 +125,13 @@ Printing a new number and parsing the text gives the same number.
 - They rely on the code to say which texts are spelled alike, are blank or read as a new number. That affects case types, faults, `look_up` and links. All that's proved of it is the rule on spaces above, and that ASCII letters, digits and punctuation are just put in capitals.
 - They cover the calls that return. `resolve` and `look_up` are also proved not to panic. Elsewhere, some indexes, sums and lookups are checked at run time, and would panic rather than give a wrong table.
 - They assume the claims of Stet's own libraries, and that memory doesn't run out.
-- They only know the published edition as it's read back. If the service has altered it, a number that's in print can go to another case. Reading back doesn't notice a changed letter in an old number, two new numbers that were swapped, or a case type in small letters (see REVIEWS.md).
+- They only know the published edition as it's read back. If the service has altered it, a number that's in print can go to another case. Reading back doesn't notice damage that leaves a table that other dockets could have given, such as a changed letter in an old number.
 
 ## What's only tested
 - How a tie in filing date is broken, and the order of `rows` and `members`. These are compared with a plain model, on generated dockets.
 - In a supplement: that a waiting case is placed whenever the rules allow, which year, case type and serial a new group takes, the reasons and the conflicts, and when the edition stays the same. These are compared with a plain model, on generated runs of editions, with and without links to new numbers. Such runs also compare the whole edition for a link to a new number with that for a link to its lead.
 - That an undamaged table does read back, with the same report, conflicts and order, and the same two divisions for a supplement to read.
-- That a saved table is refused if a row, an unplaced number or a conflict is missing or repeated, if a sequence has a gap, or if a number doesn't have exactly one lead.
+- That a saved table is refused if a row or a part of its report is missing or repeated, or if no dockets could give it. For generated tables that were altered and still read back, a test finds the dockets that give them.
 - Which other texts count as one spelling or as blank.
 - That `look_up` and a link find a new number by its text, whether as printed or in another spelling.
 - That `report` has one line for each number in `unplaced`, and for each conflict.

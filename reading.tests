@@ -187,7 +187,10 @@ test "a supplement's cases may have been filed before those with lower serials" 
   expect_same_answers(read_as(saved), second)
 }
 
-test "whatever the service answers, reading back doesn't panic" (saved: SavedTable) {
+test "whatever the service answers, reading back doesn't panic" (drawn: SavedTable) {
+  // A whole drawn table is nearly always damaged, so its parts are also tried in a sound one.
+  sound = first_saved()
+  saved = each(drawn, SavedTable { ..sound, edition: drawn.edition, rows: sound.rows + drawn.rows })
   counted = SavedTable {
     ..saved,
     row_count: saved.rows.size,

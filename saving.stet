@@ -3,6 +3,7 @@
 import codec
 import sha256
 import time
+import ./damage { Damage, check_possible, is_well_formed }
 import ./dockets { Fault }
 import ./numbers {
   DivisionCode, Merger, NewNumber, OldNumber, filing_order, looks_new, reads_as_new,
@@ -132,8 +133,6 @@ pub fn saved_reason(reason: Reason) -> SavedReason {
   }
 }
 
-pub data Damage { why: Text }
-
 pub fn restore(saved: SavedTable) -> Table fails Damage {
   claim if succeeds {
     result.division == saved.division and result.edition == saved.edition
@@ -145,6 +144,11 @@ pub fn restore(saved: SavedTable) -> Table fails Damage {
 
   claim if succeeds {
     every link: StrayLink { result.stray_links.has(link) == saved.stray_links.has(link) }
+  }
+
+  claim if succeeds {
+    result.former_divisions.0 != result.former_divisions.1
+      and every row in saved.rows { is_well_formed(row, result.former_divisions) }
   }
 
   claim if succeeds { saved.rows.size == saved.row_count }
@@ -177,6 +181,7 @@ pub fn restore(saved: SavedTable) -> Table fails Damage {
   table.set_stray_links(saved.stray_links)
   check_count("stray links", saved.stray_links.size, saved.stray_link_count)
   check_count("different stray links", table.stray_links.size, saved.stray_link_count)
+  check_possible(table, saved.rows)
   table
 }
 
