@@ -32,6 +32,24 @@ test "nor does a small or separately typed accented letter" {
   expect new_texts(table) == ["CEN-2019-NIÑEZ-00001", "CEN-2019-NIÑEZ-00002"]
 }
 
+test "nor does a capital sharp s" {
+  table = two_case_types("Bußgeld", "BU\u{1e9e}GELD")
+  expect new_texts(table) == ["CEN-2019-BUSSGELD-00001", "CEN-2019-BUSSGELD-00002"]
+  expect table.look_up("cen-2019-bußgeld-00002") is :found(merged)
+    and table.members(merged) == [south("1")]
+}
+
+test "nor does another form of a Greek letter" {
+  (a, b) = each(("\u{3f4}", "\u{3b8}"), ("\u{1f80}\u{301}", "\u{1f84}"))
+  expect two_case_types(a, b).rows().map(row => row.merged.serial) == [1, 2]
+}
+
+test "an old number with a sharp s is ambiguous with its capitals" {
+  numbers: List<OldNumber> = [north("Buß-7"), south("BU\u{1e9e}-7")]
+  table = table_of(numbers.map(number => civil(number, "2019-01-10")))
+  expect table.look_up(each(numbers).printed) == :ambiguous(numbers)
+}
+
 test "a hidden space on one division's number doesn't send its filings to the other's case" {
   numbers: List<OldNumber> = [north("CV-7"), south("CV-7\u{a0}")]
   table = table_of(numbers.map(number => civil(number, "2019-01-10")))
