@@ -40,6 +40,26 @@ test "a plain spelling is in capitals, and keeps accents, punctuation and the sp
   expect plain_spelling("é-7") == "É-7"
 }
 
+// Returns every character that has a capital or a small form.
+fn cased_letters() -> List<Char> {
+  ranges = unicode.property_ranges("Changes_When_Casemapped") else panic("it's one of Unicode's")
+  ranges.chunks(2).list().flat_map(range => {
+    List.filled_by(range[1] - range[0] + 1, at => Char(u32(range[0] + at)))
+  })
+}
+
+test "every letter reads the same in capitals, in small letters and however its accents are stored" {
+  accents = each("", "\u{301}", "\u{307}\u{323}", "\u{345}\u{313}")
+  for letter in cased_letters() {
+    text = "{letter}{accents}"
+    parts = unicode.nfd(text)
+    plain = plain_spelling(text)
+    for form in [plain, parts, unicode.nfc(text), unicode.upper(parts), unicode.lower(parts)] {
+      expect plain_spelling(form) == plain
+    }
+  }
+}
+
 // `look_up` relies on this to find a new number, whose case type is already plain.
 test "a plain spelling is its own plain spelling" (text: Text) {
   plain = plain_spelling(text)
