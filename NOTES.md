@@ -1,7 +1,7 @@
 # Notes
 
 ## Open questions
-None.
+1. Has any court published a case type with ẞ (U+1E9E) or ϴ (U+03F4) in its new numbers? Those now read as SS and Θ, so such a number could read the same as another case's. To keep rule 8, such a table is refused as damaged. If one exists, the owner has to say which case its numbers should find.
 
 ## Rules that must always hold
 1. No old number is lost. In every edition it resolves to exactly one new number, or it's in the report with the reason, and never both. It's only reported for a fault in its own record or in its group, or because its group has a stray link or several published numbers.

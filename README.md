@@ -66,6 +66,8 @@ For a table that was saved without `made_from` and `stray_links`, give none, an 
 - A link to an old number has to spell the division and the number exactly as the docket does. A link to `cv-7` doesn't reach `CV-7`, which is numbered without it.
 - The dockets can't say whether a tidied number is the same case. So a waiting docket counts as linked to each placed number of its own division that reads the same, as in `look_up`, and is no longer listed. If `n1` is listed in place of `N1`, it joins N1's number, even if it's really another case. If both are listed, they're two cases.
 - Different characters that look alike still differ. A non-breaking hyphen isn't `-`, and a Cyrillic С isn't C. A case type with one has its own sequence, and looking up the usual text misses an old number with one, and may find the other division's case.
+- Capitals follow Unicode's default rules, so Turkish İ and i differ, and ı reads as i. The case types `İŞ` and `iş` get a sequence each.
+- A saved table with ẞ or ϴ in a new number is refused as damaged. Those letters are printed as SS and Θ, so a supplement could give out a number that reads the same.
 - Any filing date is believed, so your provider has to pass a placeholder such as 0001-01-01 as no date. Otherwise that case becomes a lead, and comes first in its sequence.
 - A number or a link that reads as a new number stops `prepare`. No link stops a supplement, but a docket whose own number reads as a new number does, with `:misnumbered_docket`, until it's corrected.
 - A mistyped link counts if its number is already published when a supplement first meets it.

@@ -97,7 +97,11 @@ fn spelling_of_trimmed(text: Str) -> Text {
   if text.bytes.all(byte => byte is '!'..='~') { return text.upper_ascii() }
 
   visible = unicode.split_where(text, is_invisible).join("")
-  unicode.nfc(unicode.upper(unicode.words(visible).join(" ")))
+
+  // Capitals alone aren't enough: ẞ stays as it is, while ß becomes SS. Accents are put in order
+  // first, since an iota below a letter folds to a letter, and would take those that follow it.
+  folded = unicode.fold_full(unicode.nfd(unicode.words(visible).join(" ")))
+  unicode.nfc(unicode.upper(folded))
 }
 
 // A tab or a line break is a control character too, but it separates words.

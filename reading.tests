@@ -149,7 +149,7 @@ fn expect_damaged(saved: SavedTable, why: Str) {
 
 test "a case type that isn't as it was printed is damage" {
   var saved = first_saved()
-  case_type = each("cv", "CV  ")
+  case_type = each("cv", "CV  ", "BU\u{1e9e}GELD")
   for edit row in saved.rows { row.merged.case_type = case_type }
   expect_damaged(saved, "CEN-2019-{case_type}-00001 isn't spelled as a new number is")
 }
