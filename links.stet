@@ -4,15 +4,47 @@
 import ./dockets { Docket }
 import ./numbers { NewNumber, OldNumber, as_new, plain_spelling, reads_as_new }
 import ./tables { StrayLink, Table }
-import ./tidying { link_tidied, still_reported }
+import ./tidying { is_tidied_link, link_tidied, numbers_of, still_reported }
 
 // Dockets whose links all give old numbers, and the stray links that were taken off them.
 pub data Relinked { dockets: List<Docket>, strays: List<StrayLink> }
 
 // Returns the dockets with all the links that count in a supplement.
 pub fn current_links(published: Table, take dockets: List<Docket>) -> Relinked {
-  listed = Set.of(dockets.map(docket => docket.number))
-  relink(published, still_reported(published, listed), link_tidied(published, listed, dockets))
+  claim result.dockets.size == (old dockets).size
+  claim every at, docket in old dockets {
+    result.dockets[at]
+      == Docket { ..docket, consolidated_with: result.dockets[at].consolidated_with }
+  }
+
+  // A docket has the links that count and those that tidying adds, and no others.
+  spec reported = still_reported(published, numbers_of(old dockets))
+  claim if published.has_none_that_reads_as_new() {
+    every at, docket in old dockets {
+      every former: OldNumber {
+        result.dockets[at].consolidated_with.has(former)
+          == (is_tidied_link(docket.number, former, published, numbers_of(old dockets))
+            or any link in docket.consolidated_with {
+              leads_to(docket.number, link, former, published, reported)
+            })
+      }
+    }
+  }
+
+  claim if published.has_none_that_reads_as_new() {
+    every stray: StrayLink {
+      result.strays.has(stray)
+        == any docket in old dockets { is_stray_on(docket, stray, published, reported) }
+    }
+  }
+
+  claim if published.has_none_that_reads_as_new() {
+    every docket in result.dockets { are_all_old(docket.consolidated_with, published) }
+  }
+
+  listed = numbers_of(dockets)
+  linked = link_tidied(published, listed, dockets)
+  relink(published, still_reported(published, listed), linked)
 }
 
 // A link is stray if its number is unpublished, or if it's among the `reported`.

@@ -3,10 +3,11 @@
 
 import ./consolidation { Grouping, Record, group, no_link_leaves }
 import ./dockets { Docket, Fault, has_fault, has_no_fault, is_justified, is_linked_to, is_listed }
-import ./links { Relinked, number_given, relink }
+import ./links { Relinked, current_links, number_given }
 import ./numbers { NewNumber, OldNumber }
 import ./saving { saved_form, saved_reason }
 import ./tables { Case, StrayLink, Table }
+import ./tidying { is_tidied_from, numbers_of }
 
 // The published numbers of each group that has any, by the position of the group's head.
 type GroupNumbers = Map<Size, Frozen<List<NewNumber>>>
@@ -14,7 +15,7 @@ type GroupNumbers = Map<Size, Frozen<List<NewNumber>>>
 // The stray link that holds back each group that has any, by the position of the group's head.
 type GroupStrays = Map<Size, StrayLink>
 
-// `dockets` and `strays` are what `relink` returned, so each link here gives an old number.
+// `dockets` and `strays` are what `current_links` returned, so each link here gives an old number.
 pub fn next_edition(published: Table, dockets: [Docket], strays: [StrayLink]) -> Table {
   claim result.division == published.division
   claim result.former_divisions == published.former_divisions
@@ -106,39 +107,66 @@ pub fn next_edition(published: Table, dockets: [Docket], strays: [StrayLink]) ->
   table
 }
 
-// A case that's placed with a link to a new number gets that number, which was already in print.
-// So a link that was reported keeps its own case waiting.
+// A case that's placed with a link to a new number gets that number, which was already in print. A
+// link that's unpublished or was reported is reported, and keeps its own case waiting.
 pub proof fn a_case_gets_the_number_that_its_link_gives(
   published: Table,
-  reported: Set<StrayLink>,
   listed: List<Docket>,
   current: Relinked,
   table: Table,
   docket: Docket,
   link: OldNumber,
 ) {
+  require published.has_none_that_reads_as_new()
   require listed.has(docket) and docket.consolidated_with.has(link)
 
-  require relink(published, reported, listed) returns _
-    and current == relink(published, reported, listed)
+  require current_links(published, listed) returns _ and current == current_links(published, listed)
   require next_edition(published, current.dockets, current.strays) returns _
   require identical(table, next_edition(published, current.dockets, current.strays))
 
   claim if number_given(link, published) is some(merged)
       and is_new(docket.number, table, published) {
-    published.entry(merged) is not none
-      and not reported.has(StrayLink { on: docket.number, to: merged })
-      and table.resolve(:former(docket.number)) == merged
+    published.entry(merged) is not none and table.resolve(:former(docket.number)) == merged
+  }
+
+  claim if number_given(link, published) is some(to) {
+    stray = StrayLink { on: docket.number, to }
+    if published.entry(to) is none or published.has_reported(stray) {
+      table.stray_links.has(stray) and not is_new(docket.number, table, published)
+    }
   }
 
   if number_given(link, published) is some(merged) and listed.find(docket) is some(at) {
-    if published.entry(merged) is some(entry)
-        and not reported.has(StrayLink { on: docket.number, to: merged }) {
-      prove current.dockets[at].consolidated_with.has(entry.lead)
-      prove table.resolve(:former(entry.lead)) == merged
-    } else {
-      prove current.strays.has(StrayLink { on: docket.number, to: merged })
+    if not current.strays.has(StrayLink { on: docket.number, to: merged }) {
+      prove published.entry(merged) is some(entry)
+        and current.dockets[at].consolidated_with.has(entry.lead)
+        and table.resolve(:former(entry.lead)) == merged
     }
+  }
+}
+
+// Tidying a placed case's number never gives it a second new number.
+pub proof fn a_tidied_case_keeps_its_number(
+  published: Table,
+  listed: List<Docket>,
+  current: Relinked,
+  table: Table,
+  docket: Docket,
+  was: OldNumber,
+) {
+  require published.has_none_that_reads_as_new() and published.has_placed(was)
+  require listed.has(docket) and is_tidied_from(docket.number, was, published, numbers_of(listed))
+
+  require current_links(published, listed) returns _ and current == current_links(published, listed)
+  require next_edition(published, current.dockets, current.strays) returns _
+  require identical(table, next_edition(published, current.dockets, current.strays))
+
+  claim if is_new(docket.number, table, published) {
+    table.resolve(:former(docket.number)) == published.resolve(:former(was))
+  }
+
+  if listed.find(docket) is some(at) and not published.has_placed(docket.number) {
+    prove current.dockets[at].consolidated_with.has(was)
   }
 }
 

@@ -1,9 +1,15 @@
 // A docket's number may be tidied between editions, as from N1 to n1. The dockets can't say whether
 // it's still the same case, so a supplement goes by `is_tidied_from` alone.
 
-import ./dockets { Docket }
-import ./numbers { OldNumber, plain_spelling }
+import ./dockets { Docket, is_listed }
+import ./numbers { NewNumber, OldNumber, plain_spelling }
 import ./tables { StrayLink, Table }
+
+pub fn numbers_of(dockets: [Docket]) -> Set<OldNumber> {
+  claim every number: OldNumber { result.has(number) == is_listed(number, dockets) }
+
+  Set.of(dockets.map(docket => docket.number))
+}
 
 // `was` is in the published edition and no longer listed, and it reads as `number` does.
 pub spec fn is_tidied_from(
@@ -56,27 +62,99 @@ pub spec fn has_tidied_links(
     and every link: OldNumber {
       linked.consolidated_with.has(link)
         == (docket.consolidated_with.has(link)
-          or (not published.has_placed(docket.number)
-            and published.has_placed(link)
-            and is_tidied_from(docket.number, link, published, listed)))
+          or is_tidied_link(docket.number, link, published, listed))
     }
+}
+
+pub spec fn is_tidied_link(
+  on: OldNumber,
+  link: OldNumber,
+  published: Table,
+  listed: Set<OldNumber>,
+) -> Bool {
+  not published.has_placed(on)
+    and published.has_placed(link)
+    and is_tidied_from(on, link, published, listed)
 }
 
 // Returns the links that the published edition reported, each also under any number that its docket
 // has been tidied to. Otherwise tidying a number would make its mistyped link count.
 pub fn still_reported(published: Table, listed: Set<OldNumber>) -> Set<StrayLink> {
-  claim every link in published.stray_links { result.has(link) }
+  claim every link: StrayLink {
+    result.has(link)
+      == (published.has_reported(link)
+        or (listed.has(link.on) and is_carried_over(link, published, listed)))
+  }
 
   var reported = published.reported_links()
-  on_unlisted = reported.keys().filter(link => not listed.has(link.on)).group_by(link => link.on)
-  if on_unlisted.is_empty() { return reported }
+  if reported.all(link => listed.has(link.on)) { return reported }
 
-  for on in listed {
-    for was in earlier_numbers(published, listed, on) {
-      links = on_unlisted.get(was) else continue
-      for link in links { reported.add(StrayLink { on, to: link.to }) }
+  by_docket = numbers_by_docket(reported.keys())
+  numbers = listed.keys()
+  for at, on in numbers {
+    invariant every link: StrayLink {
+      reported.has(link)
+        == (published.has_reported(link)
+          or (numbers[..at].has(link.on) and is_carried_over(link, published, listed)))
     }
+
+    reported.extend(carried_over(published, listed, by_docket, on))
   }
 
   reported
+}
+
+spec fn is_carried_over(link: StrayLink, published: Table, listed: Set<OldNumber>) -> Bool {
+  any was: OldNumber {
+    is_tidied_from(link.on, was, published, listed)
+      and published.has_reported(StrayLink { on: was, to: link.to })
+  }
+}
+
+// The new numbers that each docket has a reported link to.
+type ByDocket = Map<OldNumber, List<NewNumber>>
+
+spec fn has_link(by_docket: ByDocket, link: StrayLink) -> Bool {
+  by_docket.get(link.on) is some(numbers) and numbers.has(link.to)
+}
+
+fn numbers_by_docket(links: [StrayLink]) -> ByDocket {
+  claim every link: StrayLink { has_link(result, link) == links.has(link) }
+
+  var by_docket = ByDocket()
+  for at, link in links {
+    invariant every done: StrayLink { has_link(by_docket, done) == links[..at].has(done) }
+
+    by_docket.get_or_insert(link.on, []).push(link.to)
+  }
+
+  by_docket
+}
+
+fn carried_over(
+  published: Table,
+  listed: Set<OldNumber>,
+  by_docket: ByDocket,
+  on: OldNumber,
+) -> List<StrayLink> {
+  proved require every link: StrayLink { has_link(by_docket, link) == published.has_reported(link) }
+
+  claim every link: StrayLink {
+    result.has(link) == (link.on == on and is_carried_over(link, published, listed))
+  }
+
+  earlier = earlier_numbers(published, listed, on)
+  var carried = List<StrayLink>()
+  for at, was in earlier {
+    invariant every link: StrayLink {
+      carried.has(link)
+        == (link.on == on and any done in earlier[..at] {
+          has_link(by_docket, StrayLink { on: done, to: link.to })
+        })
+    }
+
+    if by_docket.get(was) is some(numbers) { carried += numbers.map(to => StrayLink { on, to }) }
+  }
+
+  carried
 }
