@@ -41,7 +41,7 @@ pub fn add_late_cases() -> Table {
 | `number.text()`, `NewNumber.parse(text)` | Print and read a new number. |
 
 ### Supplements
-A placed case keeps its number and its published details, even if its docket is now different, faulty or gone. Its current links count, and cases that share a new number count as linked. Every other old number that's listed or linked to is *waiting*.
+A placed case keeps its number and its published details, even if its docket is now different, faulty or gone. Its current links count unless they're stray, and cases that share a new number count as linked. Every other old number that's listed or linked to is *waiting*.
 
 A link may give a new number, in any division and any spelling that `look_up` accepts. It counts as a link to the cases published under that number, and is never a case itself.
 
@@ -109,12 +109,14 @@ In every edition, whether it was prepared or read back:
 `prepare_supplement` writes nothing, and builds on the edition that it read and every docket in the service's answers for its two divisions. It fails exactly when reading back fails, or for one of `prepare`'s causes, except that no link stops it. It returns the published edition or the next one, in which:
 - Every old number that was already placed keeps its new number, date and edition, and no new number is withdrawn.
 - Every old number that's listed or linked to resolves or is reported. The only others in the table are those that were already placed. A link that gives a new number is neither placed nor reported as a case.
-- Cases never share a number unless a chain of links and published numbers joins them.
+- Cases never share a number unless a chain of links, tidied numbers and published numbers joins them.
 - A newly placed case has no fault, has its docket's date, and resolves like every case that it's linked with. If a link on its docket gives a new number, that number was already published, and the case gets it.
+- `stray_links` has just the links whose number is unpublished, and those that the published edition reported on the same docket, even if its number has been tidied since. Such a link joins no cases, and a waiting docket that has one isn't placed.
+- A waiting docket whose number was tidied from a placed one gets that case's new number, or none.
 
-Before it places any case, a supplement takes each link to a published new number as a link to its lead's old number. Links to old numbers stay as they are.
+Before it places any case, a supplement takes each other link to a new number as a link to its lead's old number. Links to old numbers stay as they are, and the only links that it adds are those for tidied numbers. A new edition has the fingerprint of the table that it was built on.
 
-`read_back` writes nothing and reads no dockets. A table that it returns has the code that was asked for, and exactly the edition, rows and unplaced numbers that the service gave. If what `publish` wrote reads back at all, it has the same edition, rows and unplaced numbers as before.
+`read_back` writes nothing and reads no dockets. A table that it returns has the code that was asked for, and exactly the edition, rows, unplaced numbers and stray links that the service gave. If what `publish` wrote reads back at all, those are the same as before. Each placed number is in one of its two divisions and isn't blank, and its new number's case type is spelled as `prepare` would print it.
 
 `publish` makes one write, with one row for each placed number. The rows agree with `resolve`, and just the lead of each group has `is_lead`. It succeeds exactly when the service says that it saved them.
 
@@ -123,20 +125,21 @@ Spaces around a case type are ignored, and a number or a case type of only space
 Printing a new number and parsing the text gives the same number.
 
 ## Where the proofs stop
-- They start at your provider's answers and end at the table that it's handed. It has to return a division's whole docket, save what it says it saved, give back the latest edition, and save an edition only over the one before it.
-- They rely on the code to say which texts are spelled alike, are blank or read as a new number. That affects case types, faults, `look_up` and links. All that's proved of it is the rule on spaces above, and that ASCII letters, digits and punctuation are just put in capitals.
+- They start at your provider's answers and end at the table that it's handed. It has to return a division's whole docket, save what it says it saved, give back the latest edition, and save an edition only if it `follows` the latest.
+- They rely on the code to say which texts are spelled alike, are blank or read as a new number. That affects case types, faults, `look_up`, links and tidied numbers. All that's proved of it is the rule on spaces above, and that ASCII letters, digits and punctuation are just put in capitals.
 - They cover the calls that return. `resolve` and `look_up` are also proved not to panic. Elsewhere, some indexes, sums and lookups are checked at run time, and would panic rather than give a wrong table.
 - They assume the claims of Stet's own libraries, and that memory doesn't run out.
 - They only know the published edition as it's read back. If the service has altered it, a number that's in print can go to another case. Reading back doesn't notice damage that leaves a table that other dockets could have given, such as a changed letter in an old number.
 
 ## What's only tested
 - How a tie in filing date is broken, and the order of `rows` and `members`. These are compared with a plain model, on generated dockets.
-- In a supplement: that a waiting case is placed whenever the rules allow, which year, case type and serial a new group takes, the reasons and the conflicts, and when the edition stays the same. These are compared with a plain model, on generated runs of editions, with and without links to new numbers. Such runs also compare the whole edition for a link to a new number with that for a link to its lead.
+- In a supplement: that a waiting case is placed whenever the rules allow, which year, case type and serial a new group takes, the reasons and the conflicts, and when the edition stays the same. These are compared with a plain model, on generated runs of editions, with and without links to new numbers and tidied numbers. Such runs also compare the whole edition for a link to a new number with that for a link to its lead.
+- That different tables have different fingerprints, and that an edition `follows` just the table that it was made from, on services that have gone different ways.
 - That an undamaged table does read back, with the same report, conflicts and order, and the same two divisions for a supplement to read.
 - That a saved table is refused if a row or a part of its report is missing or repeated, or if no dockets could give it. For generated tables that were altered and still read back, a test finds the dockets that give them.
-- Which other texts count as one spelling or as blank.
+- Which other texts count as one spelling or as blank. Every letter is tried in capitals and in small letters.
 - That `look_up` and a link find a new number by its text, whether as printed or in another spelling.
-- That `report` has one line for each number in `unplaced`, and for each conflict.
+- That `report` has one line for each number in `unplaced`, each stray link and each conflict.
 - The wording of the report and of failures, and which reason a call gives when it fails.
 - The stand-in service, including two clerks who publish at once.
-- That an importer can't make or change a table by hand (test/misuse.sh), and that half a million dockets come out right, in a first edition and a supplement (test/large.sh).
+- That an importer can't make or change a table by hand (test/misuse.sh), and that half a million dockets come out right, in a first edition and in supplements (test/large.sh).

@@ -1,5 +1,5 @@
 // Since the merger, a link may give a new number. A supplement turns such links into old numbers
-// before it does anything else, so that the same rules apply to both kinds.
+// before it places any case, so that the same rules apply to both kinds.
 
 import ./dockets { Docket }
 import ./numbers { NewNumber, OldNumber, as_new, plain_spelling, reads_as_new }
