@@ -227,8 +227,14 @@ test "a published table reads back, and an altered one only if some dockets give
     publish(published)
     expect_same_answers(read_back("CEN"), published)
 
+    // So does the table as it was saved before stray links and fingerprints were kept.
+    whole = Records.saved_table("CEN") else panic("it was published")
+    older = SavedTable { ..whole, made_from: none, stray_links: [], stray_link_count: 0 }
+    Records.read_table.answer_next(:found(older))
+    expect read_back("CEN").unplaced == published.unplaced
+
     for _ in 0..6 {
-      saved = altered(edit rng, Records.saved_table("CEN") else panic("it was published"))
+      saved = altered(edit rng, whole)
       Records.read_table.answer_next(:found(saved))
       table = read_back("CEN") catch :damaged(_) { continue }
       expect some_dockets_give(saved, table)
