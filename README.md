@@ -142,4 +142,4 @@ Printing a new number and parsing the text gives the same number.
 - That `report` has one line for each number in `unplaced`, each stray link and each conflict.
 - The wording of the report and of failures, and which reason a call gives when it fails.
 - The stand-in service, including two clerks who publish at once.
-- That an importer can't make or change a table by hand (test/misuse.sh), and that half a million dockets come out right, in a first edition and in supplements (test/large.sh).
+- That an importer can't make or change a table by hand (test/misuse.sh), and that half a million dockets come out right, in a first edition and in supplements (test/large.sh and test/mistakes.sh).

@@ -1,5 +1,5 @@
 // Tidies the numbers of half a million dockets, half of which have a mistyped link, and checks that
-// no case is misplaced. test/large.sh runs it.
+// no case is misplaced. test/mistakes.sh runs it.
 
 import renumbering { Docket, Merger, OldNumber, Records, SavedTable }
 import time

@@ -6,5 +6,3 @@ stet build bench/large.stet -o tmp/large
 tmp/large
 stet build bench/editions.stet -o tmp/editions
 tmp/editions
-stet build bench/mistakes.stet -o tmp/mistakes
-tmp/mistakes
