@@ -7,7 +7,8 @@ import ./renumbering {
   Docket, FakeRecords, Fault, Merger, NewNumber, OldNumber, Records, SavedReason, SavedTable,
   StrayLink, Table, UnplacedRow, prepare, prepare_supplement, publish, read_back,
 }
-import ./samples { civil, cv, date, expect_same_answers, merger, north, south, undated }
+import ./samples { civil, cv, date, expect_same_answers, link_to, merger, north, south, undated }
+import ./service { latest_saved }
 
 with renumbering
 
@@ -42,8 +43,6 @@ fn any_docket(edit rng: random.Rng, may_link_to_new: Bool) -> Docket {
     }),
   }
 }
-
-fn link_to(number: NewNumber) -> OldNumber { OldNumber { division: "CEN", printed: number.text() } }
 
 fn prepare_next(merger: Merger, dockets: [Docket]) -> Table {
   for division in [merger.first, merger.second] {
@@ -228,7 +227,7 @@ test "a published table reads back, and an altered one only if some dockets give
     expect_same_answers(read_back("CEN"), published)
 
     // So does the table as it was saved before stray links and fingerprints were kept.
-    whole = Records.saved_table("CEN") else panic("it was published")
+    whole = latest_saved()
     older = SavedTable { ..whole, made_from: none, stray_links: [], stray_link_count: 0 }
     Records.read_table.answer_next(:found(older))
     expect read_back("CEN").unplaced == published.unplaced
@@ -261,7 +260,7 @@ fn busy_edition() -> SavedTable {
     )
   )
 
-  Records.saved_table("CEN") else panic("it was published")
+  latest_saved()
 }
 
 fn damage_to(saved: SavedTable) -> Text {

@@ -4,6 +4,7 @@ import random
 import time
 import ./renumbering { Docket, NewNumber, OldNumber, Reason, Records, Row, SavedTable, Table }
 import ./samples { cv, expect_same_answers, merger, north, south }
+import ./service { latest_saved }
 
 with renumbering
 
@@ -247,7 +248,7 @@ test "each edition matches the model, and reads back in any order" (seed: u64) {
     expect_as_modeled(table, model)
 
     renumbering.publish(table)
-    var saved = Records.saved_table("CEN") else panic("it was published")
+    var saved = latest_saved()
     rng.shuffle(edit saved.rows)
     rng.shuffle(edit saved.unplaced)
     rng.shuffle(edit saved.stray_links)
@@ -373,7 +374,7 @@ fn run_of(seeds: [u64]) -> List<Published> {
       }
 
       renumbering.publish(table)
-      saved = Records.saved_table("CEN") else panic("it was published")
+      saved = latest_saved()
       if run.last()?.saved != saved { run.push(Published { table, saved }) }
     }
   }

@@ -5,23 +5,13 @@ import ./renumbering {
   Entry, Records, SavedTable, Table, prepare, prepare_supplement, publish, read_back,
 }
 import ./samples { civil, cv, date, expect_same_answers, first_dockets, merger, north, south }
+import ./saving { saved_form }
+import ./service { latest_saved, publish_first, read_as }
 
 with renumbering
 
-// Publishes the first edition. Its rows are N1's, S1's and N2's.
-fn first_saved() -> SavedTable {
-  Records.load(first_dockets())
-  publish(prepare(merger()))
-  Records.saved_table("CEN") else panic("it was published")
-}
-
-fn read_as(saved: SavedTable) -> Table {
-  Records.read_table.answer_next(:found(saved))
-  read_back("CEN")
-}
-
 test "a published table is read back without reading any dockets" {
-  _ = first_saved()
+  _ = publish_first()
   reads = Records.read_dockets.calls.size
   table = read_back("CEN")
   expect Records.read_dockets.calls.size == reads
@@ -42,7 +32,7 @@ test "a table with no cases reads back" {
 
 test "the service may give the rows and the report in another order" {
   Records.load([civil(north("n1"), "2019-01-01", [south("S2")]), civil(south("N1"), "2019-02-01")])
-  saved = first_saved()
+  saved = saved_form(publish_first())
   table = read_as(SavedTable {
     ..saved,
     rows: saved.rows.reversed(),
@@ -55,7 +45,7 @@ test "the service may give the rows and the report in another order" {
 }
 
 test "a read that goes wrong gives no table" {
-  _ = first_saved()
+  _ = publish_first()
   Records.read_table.answer_next(each(:failed("down"), :timed_out, :canceled, :malformed))
   expect read_back("CEN") fails :table_not_read(_)
 }
@@ -75,7 +65,7 @@ SlowRecords is Records {
 }
 
 test "a read that the caller's deadline cuts short gives no table" {
-  saved = first_saved()
+  saved = saved_form(publish_first())
   with Records = SlowRecords { saved } {
     expect tasks.limit_waits(500ms, () => read_back("CEN")) fails :table_not_read(
       "it was cut short"
@@ -85,7 +75,7 @@ test "a read that the caller's deadline cuts short gives no table" {
 }
 
 test "a missing or repeated row is damage, even at the end of a sequence" {
-  saved = first_saved()
+  saved = saved_form(publish_first())
   for kept in [[0, 1], [0], [], [1, 2], [0, 0, 1, 2]] {
     expect read_as(SavedTable { ..saved, rows: kept.map(at => saved.rows[at]) }) fails :damaged(why)
       and why == "its rows come to {kept.size}, but 3 were saved"
@@ -93,13 +83,13 @@ test "a missing or repeated row is damage, even at the end of a sequence" {
 }
 
 test "so is a row that comes in another's place" {
-  var saved = first_saved()
+  var saved = saved_form(publish_first())
   saved.rows[2] = saved.rows[0]
   expect read_as(saved) fails :damaged("N1 (North) is in it twice")
 }
 
 test "a number has to have exactly one lead" {
-  var saved = first_saved()
+  var saved = saved_form(publish_first())
   saved.rows[2].is_lead = true
   expect read_as(saved) fails :damaged("CEN-2019-CV-00002 has more than one lead")
   saved.rows[1].is_lead = false
@@ -109,13 +99,13 @@ test "a number has to have exactly one lead" {
 }
 
 test "a gap is damage, though no row is missing" {
-  var saved = first_saved()
+  var saved = saved_form(publish_first())
   saved.rows[0].merged = cv(each(3, Int.max_value()))
   expect read_as(saved) fails :damaged("CEN-2019-CV-00001 has no lead")
 }
 
 test "a report that lost a number, or has a placed one, is damaged" {
-  var saved = first_saved()
+  var saved = saved_form(publish_first())
   expect read_as(SavedTable { ..saved, unplaced: [] }) fails :damaged(
     "its unplaced numbers come to 0, but 1 were saved"
   )
@@ -124,7 +114,7 @@ test "a report that lost a number, or has a placed one, is damaged" {
 }
 
 test "what belongs to another code or a later edition is damage" {
-  var saved = first_saved()
+  var saved = saved_form(publish_first())
   expect read_as(SavedTable { ..saved, division: "MID" }) fails :damaged("it's the table of MID")
   expect read_as(SavedTable { ..saved, edition: Int.max_value() }) fails :damaged(
     "no edition could follow it"
@@ -136,7 +126,7 @@ test "what belongs to another code or a later edition is damage" {
 }
 
 test "an old number that looks like a new one is damage" {
-  var saved = first_saved()
+  var saved = saved_form(publish_first())
   saved.rows[0].former = north("cen-2019-cv-2")
   expect read_as(saved) fails :damaged("cen-2019-cv-2 (North) looks like a new number")
 }
@@ -148,20 +138,20 @@ fn expect_damaged(saved: SavedTable, why: Str) {
 }
 
 test "a case type that isn't as it was printed is damage" {
-  var saved = first_saved()
+  var saved = saved_form(publish_first())
   case_type = each("cv", "CV  ", "BU\u{1e9e}GELD")
   for edit row in saved.rows { row.merged.case_type = case_type }
   expect_damaged(saved, "CEN-2019-{case_type}-00001 isn't spelled as a new number is")
 }
 
 test "two new numbers that were swapped are damage" {
-  var saved = first_saved()
+  var saved = saved_form(publish_first())
   for at, serial in [2, 1, 1] { saved.rows[at].merged = cv(serial) }
   expect_damaged(saved, "CEN-2019-CV-00002 was given out before CEN-2019-CV-00001")
 }
 
 test "a placed number that's blank, or a third division's, is damage" {
-  var saved = first_saved()
+  var saved = saved_form(publish_first())
   saved.rows[0].former = north(each("", " \u{a0}"))
   expect_damaged(saved, "{saved.rows[0].former} is blank, but isn't reported so")
   saved.rows[0].former = north("N1")
@@ -170,26 +160,26 @@ test "a placed number that's blank, or a third division's, is damage" {
 }
 
 test "a reason that blames a placed case is damage" {
-  var saved = first_saved()
+  var saved = saved_form(publish_first())
   saved.unplaced[0].reason = :consolidated_with(north("N1"))
   saved.unplaced[0].filed = each(none, some(date("2019-07-01")))
   expect_damaged(saved, "S2 (South) has a reason that can't be true")
 }
 
 test "a supplement's cases may have been filed before those with lower serials" {
-  _ = first_saved()
+  _ = publish_first()
   Records.load([civil(south("S3"), "2019-01-01", [south("S1")]), civil(north("N3"), "2019-02-01")])
   second = prepare_supplement("CEN")
   expect second.entry(cv(2))?.lead == south("S3") and second.entry(cv(3))?.lead == north("N3")
   publish(second)
-  var saved = Records.saved_table("CEN") else panic("it was published")
+  var saved = latest_saved()
   saved.rows.swap(each(0..5), each(0..5))
   expect_same_answers(read_as(saved), second)
 }
 
 test "whatever the service answers, reading back doesn't panic" (drawn: SavedTable) {
   // A whole drawn table is nearly always damaged, so its parts are also tried in a sound one.
-  sound = first_saved()
+  sound = saved_form(publish_first())
   saved = each(drawn, SavedTable { ..sound, edition: drawn.edition, rows: sound.rows + drawn.rows })
   counted = SavedTable {
     ..saved,

@@ -11,6 +11,11 @@ pub fn north(printed: Str) -> OldNumber { OldNumber { division: "North", printed
 
 pub fn south(printed: Str) -> OldNumber { OldNumber { division: "South", printed } }
 
+// A link may give the merged division, though no docket is in it.
+pub fn central(printed: Str) -> OldNumber { OldNumber { division: "CEN", printed } }
+
+pub fn link_to(number: NewNumber) -> OldNumber { central(number.text()) }
+
 pub fn date(text: Str) -> time.Date { time.Date.parse(text) else panic("a test's date is valid") }
 
 // Returns a civil case whose year is that of its filing date.

@@ -1,24 +1,12 @@
 import tasks
 import ./renumbering { Entry, Records, SavedTable, prepare, prepare_supplement, publish, read_back }
 import ./samples {
-  civil, cv, date, expect_same_answers, first_dockets, merger, north, south, undated,
+  central, civil, cv, date, expect_same_answers, first_dockets, link_to, merger, north, south,
+  undated,
 }
+import ./service { latest_saved, publish_first, publish_next, relist }
 
 with renumbering
-
-fn publish_first() -> Table {
-  Records.load(first_dockets())
-  table = prepare(merger())
-  publish(table)
-  table
-}
-
-// Replaces the docket that has this one's number.
-fn amend(docket: Docket) {
-  :found(listed) = Records.read_dockets(docket.number.division) else panic("it was loaded")
-  others = listed.filter(other => other.number != docket.number)
-  Records.replace_dockets(docket.number.division, others + [docket])
-}
 
 fn short(text: Str) -> Text { text.replace("CEN-2019-CV-", "") }
 
@@ -43,7 +31,7 @@ test "a supplement on the same dockets is the published edition" {
 
 test "repaired and late cases go at the end of their sequence" {
   _ = publish_first()
-  amend(civil(south("S2"), "2019-01-15"))
+  relist(civil(south("S2"), "2019-01-15"))
   Records.load([civil(north("N3"), "2019-01-10"), civil(north("N4"), "2020-02-01")])
   table = prepare_supplement("CEN")
   expect table.edition == 2 and table.report() == ""
@@ -99,20 +87,20 @@ test "a case that's linked to two published numbers is reported, and they're a c
 
 test "a conflict needs nobody to be waiting, and ends when its link is removed" {
   first = publish_first()
-  amend(civil(north("N1"), "2019-03-01", [south("S1")]))
+  relist(civil(north("N1"), "2019-03-01", [south("S1")]))
   table = prepare_supplement("CEN")
   expect table.edition == 2 and table.rows() == first.rows()
   expect table.conflicts == [[cv(1), cv(2)]] and report_lines(table) == [no_date, conflict]
 
   publish(table)
-  amend(civil(north("N1"), "2019-03-01"))
+  relist(civil(north("N1"), "2019-03-01"))
   third = prepare_supplement("CEN")
   expect third.edition == 3 and third.conflicts.is_empty() and report_lines(third) == [no_date]
 }
 
 test "a fault is the reason even in a conflict" {
   _ = publish_first()
-  amend(undated(south("S2"), [north("N1")]))
+  relist(undated(south("S2"), [north("N1")]))
   Records.load([civil(south("S3"), "2019-07-01", [north("N1"), north("N2")])])
   expect report_lines(prepare_supplement("CEN")) == [
     no_date,
@@ -124,7 +112,7 @@ test "a fault is the reason even in a conflict" {
 test "placed cases keep their numbers and details, whatever becomes of their dockets" {
   _ = publish_first()
   Records.replace_dockets("North", [civil(north("N2"), "2019-06-01")])
-  amend(undated(south("S1")))
+  relist(undated(south("S1")))
   Records.load([civil(south("S3"), "2019-07-01", [north("N1")])])
   table = prepare_supplement("CEN")
   expect table.edition == 2 and report_lines(table) == [no_date]
@@ -144,7 +132,7 @@ test "a mistyped link holds back only the waiting, and is forgotten once it's re
   ]
 
   publish(second)
-  amend(civil(north("N3"), "2019-07-01", [north("N1")]))
+  relist(civil(north("N3"), "2019-07-01", [north("N1")]))
   third = prepare_supplement("CEN")
   expect third.edition == 3 and third.resolve(:former(north("N3"))) == cv(1)
   expect third.newly_placed() == [north("N3")] and report_lines(third) == [no_date]
@@ -153,7 +141,7 @@ test "a mistyped link holds back only the waiting, and is forgotten once it's re
 
 test "a supplement fails wherever reading back or preparing would, and writes nothing" {
   _ = publish_first()
-  saved = Records.saved_table("CEN") else panic("it was published")
+  saved = latest_saved()
   Records.read_table.answer_next(:found(SavedTable { ..saved, rows: copy saved.rows[..2] }))
   expect prepare_supplement("CEN") fails :damaged(_)
   Records.read_table.answer_next(:timed_out)
@@ -167,18 +155,17 @@ test "a supplement fails wherever reading back or preparing would, and writes no
   expect Records.write_table.calls.size == 1
 }
 
-fn cen(serial: Str) -> OldNumber {
-  OldNumber { division: "CEN", printed: "CEN-2019-CV-{serial}" }
-}
-
 test "a case joins the new number that its link gives" {
   _ = publish_first()
-  Records.load([civil(north("N3"), "2019-07-01", [cen("00001")]), civil(north("N4"), "2019-07-02")])
+  Records.load([
+    civil(north("N3"), "2019-07-01", [link_to(cv(1))]),
+    civil(north("N4"), "2019-07-02"),
+  ])
   table = prepare_supplement("CEN")
   expect table.edition == 2 and report_lines(table) == [no_date]
   expect row_texts(table)[3..] == ["N3 00001", "N4 00003 lead"]
   expect table.members(cv(1)) == [north("N1"), north("N3")]
-  expect table.resolve(:former(cen("00001"))) is none
+  expect table.resolve(:former(link_to(cv(1)))) is none
   publish(table)
   expect_same_answers(prepare_supplement("CEN"), table)
 }
@@ -199,7 +186,7 @@ test "a link's new number is read as it's looked up, in any division, and may ge
 
 test "a link to a new number can make a conflict" {
   _ = publish_first()
-  Records.load([civil(south("S3"), "2019-07-01", [cen("00001"), north("N2")])])
+  Records.load([civil(south("S3"), "2019-07-01", [link_to(cv(1)), north("N2")])])
   table = prepare_supplement("CEN")
   expect table.edition == 2 and table.newly_placed().is_empty()
   expect table.conflicts == [[cv(1), cv(2)]]
@@ -209,21 +196,21 @@ test "a link to a new number can make a conflict" {
 
 test "a placed case's link to a new number counts, and changes nothing if that's its own" {
   first = publish_first()
-  amend(civil(north("N1"), "2019-03-01", [cen("00002")]))
+  relist(civil(north("N1"), "2019-03-01", [link_to(cv(2))]))
   table = prepare_supplement("CEN")
   expect table.edition == 2 and table.conflicts == [[cv(1), cv(2)]]
   expect table.unplaced.keys() == [south("S2")]
 
-  amend(civil(north("N1"), "2019-03-01", [cen("00001")]))
+  relist(civil(north("N1"), "2019-03-01", [link_to(cv(1))]))
   expect_same_answers(prepare_supplement("CEN"), first)
 }
 
 test "a faulty docket joins its link's new number once it's repaired, even if the lead is gone" {
   first = publish_first()
-  amend(undated(south("S2"), [cen("00001")]))
+  relist(undated(south("S2"), [link_to(cv(1))]))
   expect_same_answers(prepare_supplement("CEN"), first)
 
-  amend(civil(south("S2"), "2019-08-01", [cen("00001")]))
+  relist(civil(south("S2"), "2019-08-01", [link_to(cv(1))]))
   Records.replace_dockets("North", [civil(north("N2"), "2019-06-01", [south("S1")])])
   table = prepare_supplement("CEN")
   expect table.edition == 2 and table.report() == ""
@@ -244,8 +231,11 @@ test "a link with another court's code is an old number" {
 
 test "a docket's own number still stops a supplement, and a link still stops a first edition" {
   _ = publish_first()
-  Records.load([civil(north("N3"), "2019-07-01", [cen("00001")]), civil(north("N4"), "2019-07-02")])
-  expect prepare(merger()) fails :code_in_use(number) and number == cen("00001")
+  Records.load([
+    civil(north("N3"), "2019-07-01", [link_to(cv(1))]),
+    civil(north("N4"), "2019-07-02"),
+  ])
+  expect prepare(merger()) fails :code_in_use(number) and number == link_to(cv(1))
 
   clash = north(each("CEN-2019-CV-00001", " cen-2019-cv-99"))
   Records.load([civil(clash, "2019-07-03")])
@@ -255,7 +245,7 @@ test "a docket's own number still stops a supplement, and a link still stops a f
 test "a link to an unpublished number holds back its group, and no other, until it's corrected" {
   _ = publish_first()
   Records.load([
-    civil(north("N3"), "2019-07-01", [each(cen("00099"), south(" cen-2019-cv-99\n"))]),
+    civil(north("N3"), "2019-07-01", [each(link_to(cv(99)), south(" cen-2019-cv-99\n"))]),
     civil(south("S3"), "2019-07-02", [north("N3")]),
     civil(north("N4"), "2019-07-03"),
   ])
@@ -274,13 +264,16 @@ test "a link to an unpublished number holds back its group, and no other, until 
   expect_same_answers(read_back("CEN"), second)
   expect_same_answers(prepare_supplement("CEN"), second)
 
-  amend(civil(north("N3"), "2019-07-01", [cen("00001")]))
+  relist(civil(north("N3"), "2019-07-01", [link_to(cv(1))]))
   expect prepare_supplement("CEN").members(cv(1)) == [north("N1"), north("N3"), south("S3")]
 }
 
 test "a link doesn't reach a number that the same edition gives out, nor in the next" {
   _ = publish_first()
-  Records.load([civil(north("N3"), "2019-07-02", [cen("00003")]), civil(north("N4"), "2019-07-01")])
+  Records.load([
+    civil(north("N3"), "2019-07-02", [link_to(cv(3))]),
+    civil(north("N4"), "2019-07-01"),
+  ])
   second = prepare_supplement("CEN")
   expect second.look_up("N3") == :unplaced(north("N3"), :stray_link(north("N3"), cv(3)))
   expect second.look_up("CEN-2019-CV-00003") == :found(cv(3))
@@ -292,8 +285,8 @@ test "a link doesn't reach a number that the same edition gives out, nor in the 
 
 test "placed cases' links to an unpublished number join nothing, and only hold back the waiting" {
   first = publish_first()
-  amend(civil(north("N1"), "2019-03-01", [cen("00099")]))
-  amend(civil(south("S1"), "2019-05-01", [cen("00099")]))
+  relist(civil(north("N1"), "2019-03-01", [link_to(cv(99))]))
+  relist(civil(south("S1"), "2019-05-01", [link_to(cv(99))]))
   second = prepare_supplement("CEN")
   expect second.rows() == first.rows()
   expect report_lines(second)
@@ -307,22 +300,15 @@ test "placed cases' links to an unpublished number join nothing, and only hold b
 
 test "the lowest unpublished number is the reason, after a fault and before a conflict" {
   _ = publish_first()
-  links: List<OldNumber> = [cen("00100"), cen("99"), north("N1"), north("N2")]
+  links: List<OldNumber> = [link_to(cv(100)), central("CEN-2019-CV-99"), north("N1"), north("N2")]
   Records.load([civil(south("S3"), "2019-07-01", each(links, links.reversed()))])
   table = prepare_supplement("CEN")
   expect table.unplaced[south("S3")] == :stray_link(south("S3"), cv(99))
   expect table.conflicts == [[cv(1), cv(2)]]
 
-  amend(undated(south("S2"), [south("S3"), cen("00098")]))
+  relist(undated(south("S2"), [south("S3"), link_to(cv(98))]))
   expect prepare_supplement("CEN").unplaced.values()
     == [:faulty(:no_filing_date), :consolidated_with(south("S2"))]
-}
-
-fn publish_next() -> Table {
-  table = prepare_supplement("CEN")
-  publish(table)
-  expect_same_answers(read_back("CEN"), table)
-  table
 }
 
 const too_early = "wasn't published when the link was first reported"
@@ -338,7 +324,10 @@ fn held_line(held: OldNumber, on: OldNumber, serial: Str) -> Text {
 // N3's link is to the number that this edition gives to N4.
 fn publish_mistyped_link() -> Table {
   _ = publish_first()
-  Records.load([civil(north("N3"), "2019-07-01", [cen("00003")]), civil(north("N4"), "2019-07-02")])
+  Records.load([
+    civil(north("N3"), "2019-07-01", [link_to(cv(3))]),
+    civil(north("N4"), "2019-07-02"),
+  ])
   publish_next()
 }
 
@@ -350,29 +339,35 @@ test "a waiting docket's mistyped link doesn't count once its number is given ou
   expect_same_answers(prepare_supplement("CEN"), second)
   expect report_lines(second) == [no_date, held_line(n3, n3, "00003"), stray_line(n3, "00003")]
 
-  amend(civil(n3, "2019-07-01", each([north("cen-2019-cv-3")][..], [cen("3"), cen("03")][..])))
+  relist(
+    civil(
+      n3,
+      "2019-07-01",
+      each([north("cen-2019-cv-3")][..], [central("CEN-2019-CV-3"), central("CEN-2019-CV-03")][..]),
+    )
+  )
   expect_same_answers(prepare_supplement("CEN"), second)
 
-  amend(civil(n3, "2019-07-01", [cen("00001")]))
+  relist(civil(n3, "2019-07-01", [link_to(cv(1))]))
   third = prepare_supplement("CEN")
   expect third.edition == 3 and third.resolve(:former(n3)) == cv(1)
   expect report_lines(third) == [no_date]
 
-  amend(civil(n3, "2019-07-01", [north("N4")]))
+  relist(civil(n3, "2019-07-01", [north("N4")]))
   expect row_texts(publish_next())[3..] == ["N3 00003 lead", "N4 00003"]
 }
 
 test "a faulty docket's mistyped links are reported, and another docket's link still counts" {
   _ = publish_first()
   s2 = south("S2")
-  amend(undated(s2, [cen("00009"), cen("00003")]))
+  relist(undated(s2, [link_to(cv(9)), link_to(cv(3))]))
   Records.load([civil(north("N4"), "2019-09-02")])
   second = publish_next()
   expect second.edition == 2 and row_texts(second)[3..] == ["N4 00003 lead"]
   expect report_lines(second) == [no_date, stray_line(s2, "00003"), stray_line(s2, "00009")]
 
-  amend(civil(s2, "2019-08-01", [cen("00003")]))
-  Records.load([civil(north("N5"), "2019-10-01", [cen("00003")])])
+  relist(civil(s2, "2019-08-01", [link_to(cv(3))]))
+  Records.load([civil(north("N5"), "2019-10-01", [link_to(cv(3))])])
   third = publish_next()
   expect third.edition == 3 and third.newly_placed() == [north("N5")]
   expect row_texts(third)[3..] == ["N4 00003 lead", "N5 00003"]
@@ -381,8 +376,8 @@ test "a faulty docket's mistyped links are reported, and another docket's link s
 
 test "a placed docket's mistyped link is reported until an edition is published without it" {
   first = publish_first()
-  mistyped = civil(north("N1"), "2019-03-01", [cen("00003")])
-  amend(mistyped)
+  mistyped = civil(north("N1"), "2019-03-01", [link_to(cv(3))])
+  relist(mistyped)
   second = publish_next()
   expect second.edition == 2 and second.rows() == first.rows()
   expect second.unplaced.keys() == [south("S2")]
@@ -395,23 +390,23 @@ test "a placed docket's mistyped link is reported until an edition is published 
   expect_same_answers(prepare_supplement("CEN"), third)
 
   // An edition that's only prepared doesn't clear it.
-  amend(civil(north("N1"), "2019-03-01"))
+  relist(civil(north("N1"), "2019-03-01"))
   expect prepare_supplement("CEN").edition == 4
-  amend(mistyped)
+  relist(mistyped)
   expect_same_answers(prepare_supplement("CEN"), third)
 
-  amend(civil(north("N1"), "2019-03-01"))
+  relist(civil(north("N1"), "2019-03-01"))
   fourth = publish_next()
   expect fourth.edition == 4 and report_lines(fourth) == [no_date]
 
-  amend(mistyped)
+  relist(mistyped)
   fifth = publish_next()
   expect fifth.edition == 5 and fifth.conflicts == [[cv(1), cv(3)]]
 }
 
 test "a stray link that's missing or repeated is damage" {
   _ = publish_mistyped_link()
-  saved = Records.saved_table("CEN") else panic("it was published")
+  saved = latest_saved()
   twice = saved.stray_links + saved.stray_links
   Records.read_table.answer_next(
     :found(
@@ -445,11 +440,11 @@ OlderRecords is Records {
 
 test "an older table can be added to, and a link that it only named in a reason doesn't count" {
   second = publish_mistyped_link()
-  saved = Records.saved_table("CEN") else panic("it was published")
+  saved = latest_saved()
   latest = SavedTable { ..saved, made_from: none, stray_links: [], stray_link_count: 0 }
   expect not latest.follows(none)
 
-  dockets = first_dockets() + [civil(north("N3"), "2019-07-01", [cen("00003")])]
+  dockets = first_dockets() + [civil(north("N3"), "2019-07-01", [link_to(cv(3))])]
   with Records = OlderRecords { latest, dockets } {
     publish(read_back("CEN"))
     third = publish_next()
@@ -458,17 +453,10 @@ test "an older table can be added to, and a link that it only named in a reason 
   }
 }
 
-// Lists this docket in place of the one that has the number.
-fn relist(number: OldNumber, docket: Docket) {
-  :found(listed) = Records.read_dockets(number.division) else panic("it was loaded")
-  Records.replace_dockets(number.division, listed.filter(other => other.number != number))
-  Records.load([docket])
-}
-
 test "a docket whose number is tidied keeps its new number" {
   _ = publish_first()
   tidied = north(each("n1", "N1 "))
-  relist(north("N1"), civil(tidied, "2019-03-01"))
+  relist(civil(tidied, "2019-03-01"), was: north("N1"))
   second = publish_next()
   expect second.edition == 2 and second.newly_placed() == [tidied]
   expect second.members(cv(1)) == [north("N1"), tidied] and second.look_up("N1") == :found(cv(1))
@@ -479,7 +467,7 @@ test "a number that reads the same is another case if both are listed, or in ano
   _ = publish_first()
   other = each(north("n1"), south("N1"))
   if other.division == "South" and each(false, true) {
-    relist(north("N1"), civil(other, "2019-03-01"))
+    relist(civil(other, "2019-03-01"), was: north("N1"))
   } else {
     Records.load([civil(other, "2019-03-01")])
   }
@@ -498,10 +486,10 @@ test "a tidied number that reads as two placed cases makes a conflict" {
 test "a tidied docket's fault holds back its group, but a link that reads the same is no docket" {
   _ = publish_first()
   Records.load([civil(south("S3"), "2019-07-01", [north("N1")])])
-  relist(north("N1"), undated(north("n1")))
+  relist(undated(north("n1")), was: north("N1"))
   expect prepare_supplement("CEN").unplaced.get(south("S3")) == :consolidated_with(north("n1"))
 
-  relist(north("n1"), civil(north("N3"), "2019-07-02", [north("n1")]))
+  relist(civil(north("N3"), "2019-07-02", [north("n1")]), was: north("n1"))
   table = prepare_supplement("CEN")
   expect table.resolve(:former(south("S3"))) == cv(1)
   expect table.unplaced[north("N3")] == :consolidated_with(north("n1"))
@@ -510,13 +498,13 @@ test "a tidied docket's fault holds back its group, but a link that reads the sa
 test "tidying a docket's number doesn't make its mistyped link count" {
   second = publish_mistyped_link()
   n3 = north("n3")
-  relist(north("N3"), civil(n3, "2019-07-01", [cen("00003")]))
+  relist(civil(n3, "2019-07-01", [link_to(cv(3))]), was: north("N3"))
   third = publish_next()
   expect third.rows() == second.rows()
   expect report_lines(third) == [no_date, held_line(n3, n3, "00003"), stray_line(n3, "00003")]
 
   // While n3 is listed, this is another docket.
-  Records.load([civil(north("N3"), "2019-07-03", [cen("00003")])])
+  Records.load([civil(north("N3"), "2019-07-03", [link_to(cv(3))])])
   expect prepare_supplement("CEN").members(cv(3)) == [north("N4"), north("N3")]
 }
 
@@ -576,7 +564,7 @@ test "a supplement from a rehearsal copy is refused by a service with another fi
 
 test "a supplement that was held while the service went back to a backup is refused" {
   _ = publish_first()
-  backup = Records.saved_table("CEN") else panic("it was published")
+  backup = latest_saved()
   late = [civil(north("N3"), "2019-08-01"), civil(south("S3"), "2019-07-01")]
   Records.load(late[..1])
   expect row_texts(publish_next())[3..] == ["N3 00003 lead"]

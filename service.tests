@@ -1,0 +1,43 @@
+// Steps on the stand-in records service, which the other tests share.
+
+import ./renumbering {
+  Docket, OldNumber, Records, SavedTable, Table, prepare, prepare_supplement, publish, read_back,
+}
+import ./samples { expect_same_answers, first_dockets, merger }
+
+with renumbering
+
+// Publishes the first edition of `first_dockets`. Its rows are N1's, S1's and N2's.
+pub fn publish_first() -> Table {
+  Records.load(first_dockets())
+  table = prepare(merger())
+  publish(table)
+  table
+}
+
+// Publishes a supplement, and checks that it reads back.
+pub fn publish_next() -> Table {
+  table = prepare_supplement("CEN")
+  publish(table)
+  expect_same_answers(read_back("CEN"), table)
+  table
+}
+
+pub fn latest_saved() -> SavedTable { Records.saved_table("CEN") else panic("it was published") }
+
+// Reads a table back from a service that answers with `saved`.
+pub fn read_as(saved: SavedTable) -> Table {
+  Records.read_table.answer_next(:found(saved))
+  read_back("CEN")
+}
+
+pub fn unlist(number: OldNumber) {
+  :found(listed) = Records.read_dockets(number.division) else panic("it was loaded")
+  Records.replace_dockets(number.division, listed.filter(other => other.number != number))
+}
+
+// Lists this docket in place of the one that has its number, or the number that it `was` under.
+pub fn relist(docket: Docket, was: OldNumber? = none) {
+  unlist(was else docket.number)
+  Records.load([docket])
+}
