@@ -1,10 +1,8 @@
 // Reading a published table back, whole or damaged.
 
 import tasks
-import ./renumbering {
-  Entry, Records, SavedTable, Table, prepare, prepare_supplement, publish, read_back,
-}
-import ./samples { civil, cv, date, expect_same_answers, first_dockets, merger, north, south }
+import ./renumbering { Entry, Records, SavedTable, prepare, prepare_supplement, publish, read_back }
+import ./samples { civil, cv, date, expect_same_answers, merger, north, south }
 import ./saving { saved_form }
 import ./service { latest_saved, publish_first, read_as }
 

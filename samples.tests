@@ -1,4 +1,4 @@
-// Short ways to write dockets, which the other tests share.
+// Short ways to write dockets and the answers to them, which the other tests share.
 
 import time
 import ./dockets { Docket }
@@ -58,3 +58,16 @@ pub fn expect_same_answers(a: Table, b: Table) {
     expect a.look_up(merged.text()) == b.look_up(merged.text())
   }
 }
+
+// Leaves only the serial of each number in the usual sequence.
+pub fn short(text: Str) -> Text { text.replace("CEN-2019-CV-", "") }
+
+pub fn row_texts(table: Table) -> List<Text> {
+  table.rows()
+    .map(row => short("{row.former.printed} {row.merged}{if row.is_lead { " lead" } else { "" }}"))
+}
+
+pub fn report_lines(table: Table) -> List<Text> { table.report().lines().map(line => short(line)) }
+
+pub const no_date = "S2 (South): it has no filing date"
+pub const conflict = "00001, 00002: these are consolidated, but each keeps its own cases"

@@ -3,7 +3,7 @@
 import ./renumbering {
   Docket, OldNumber, Records, SavedTable, Table, prepare, prepare_supplement, publish, read_back,
 }
-import ./samples { expect_same_answers, first_dockets, merger }
+import ./samples { civil, cv, expect_same_answers, first_dockets, link_to, merger, north }
 
 with renumbering
 
@@ -40,4 +40,14 @@ pub fn unlist(number: OldNumber) {
 pub fn relist(docket: Docket, was: OldNumber? = none) {
   unlist(was else docket.number)
   Records.load([docket])
+}
+
+// N3's link is to the number that this edition gives to N4.
+pub fn publish_mistyped_link() -> Table {
+  _ = publish_first()
+  Records.load([
+    civil(north("N3"), "2019-07-01", [link_to(cv(3))]),
+    civil(north("N4"), "2019-07-02"),
+  ])
+  publish_next()
 }
