@@ -71,3 +71,12 @@ pub fn report_lines(table: Table) -> List<Text> { table.report().lines().map(lin
 
 pub const no_date = "S2 (South): it has no filing date"
 pub const conflict = "00001, 00002: these are consolidated, but each keeps its own cases"
+
+// South's 1 leads North's 1, and North's 2 stands alone.
+pub fn sound_dockets() -> List<Docket> {
+  [
+    civil(north("1"), "2019-02-01", [south("1")]),
+    civil(north("2"), "2019-03-01"),
+    civil(south("1"), "2019-01-01"),
+  ]
+}

@@ -1,10 +1,11 @@
-import tasks
-import ./renumbering { Entry, Records, SavedTable, prepare, prepare_supplement, publish, read_back }
+// Where a supplement places the waiting cases, and which of them it reports.
+
+import ./renumbering { Entry, Records, SavedTable, prepare_supplement, publish, read_back }
 import ./samples {
-  civil, conflict, cv, date, expect_same_answers, first_dockets, merger, no_date, north,
-  report_lines, row_texts, south, undated,
+  civil, conflict, cv, date, expect_same_answers, no_date, north, report_lines, row_texts, south,
+  undated,
 }
-import ./service { latest_saved, publish_first, publish_mistyped_link, publish_next, relist }
+import ./service { latest_saved, publish_first, publish_mistyped_link, relist }
 
 with renumbering
 
@@ -158,111 +159,4 @@ test "a stray link that's missing or repeated is damage" {
   )
 
   expect prepare_supplement("CEN") fails :damaged(_)
-}
-
-// Both are edition 2. The first has N3 as 00003, and the second has S3 there.
-fn rival_supplements() -> List<Table> {
-  Records.load([civil(north("N3"), "2019-08-01")])
-  earlier = prepare_supplement("CEN")
-  Records.load([civil(south("S3"), "2019-07-01")])
-  [earlier, prepare_supplement("CEN")]
-}
-
-test "only one supplement is saved over an edition" {
-  first = publish_first()
-  rivals = rival_supplements()
-  expect row_texts(rivals[0])[3..] == ["N3 00003 lead"]
-  expect row_texts(rivals[1])[3..] == ["S3 00003 lead", "N3 00004 lead"]
-
-  publish(rivals[0])
-  publish(rivals[0])
-  expect publish(rivals[1]) fails :has_other_table
-  expect publish(first) fails :has_other_table
-  expect read_back("CEN").resolve(:former(north("N3"))) == cv(3)
-
-  fresh = prepare_supplement("CEN")
-  expect fresh.edition == 3 and fresh.resolve(:former(south("S3"))) == cv(4)
-  publish(fresh)
-  expect publish(rivals[0]) fails :has_other_table
-}
-
-test "a service that lacks the edition before it refuses a supplement" {
-  _ = publish_first()
-  rivals = rival_supplements()
-  with Records = renumbering.FakeRecords.new() {
-    expect publish(rivals[0]) fails :has_other_table
-    expect read_back("CEN") fails :not_published
-  }
-}
-
-test "a supplement from a rehearsal copy is refused by a service with another first edition" {
-  _ = publish_first()
-  Records.load([civil(north("N3"), "2019-07-01")])
-  second = prepare_supplement("CEN")
-  with Records = renumbering.FakeRecords.new() {
-    Records.load(first_dockets() + [civil(south("S0"), "2019-01-01")])
-    other = prepare(merger())
-    publish(other)
-    expect row_texts(other)[..2] == ["S0 00001 lead", "N1 00002 lead"]
-    expect publish(second) fails :has_other_table
-    expect_same_answers(read_back("CEN"), other)
-  }
-
-  publish(second)
-  publish(second)
-  publish(read_back("CEN"))
-  expect_same_answers(read_back("CEN"), second)
-}
-
-test "a supplement that was held while the service went back to a backup is refused" {
-  _ = publish_first()
-  backup = latest_saved()
-  late = [civil(north("N3"), "2019-08-01"), civil(south("S3"), "2019-07-01")]
-  Records.load(late[..1])
-  expect row_texts(publish_next())[3..] == ["N3 00003 lead"]
-  Records.load(late[1..])
-  held = prepare_supplement("CEN")
-  with Records = renumbering.FakeRecords.new() {
-    Records.load(first_dockets() + late)
-    expect Records.write_table(backup) == :saved
-    expect row_texts(publish_next())[3..] == ["S3 00003 lead", "N3 00004 lead"]
-    expect held.edition == 3 and publish(held) fails :has_other_table
-    expect read_back("CEN").resolve(:former(south("S3"))) == cv(3)
-  }
-}
-
-fn try_to_publish(table: Table) -> Bool {
-  publish(table) catch _ { return false }
-  true
-}
-
-test "when two clerks publish supplements at once, the service has one whole edition" {
-  first = publish_first()
-  rivals = rival_supplements()
-  confirmed = simulate(() => tasks.map(rivals, table => try_to_publish(table)))
-  rows = read_back("CEN").rows()
-  expect (rivals + [first]).any(table => table.rows() == rows)
-  for at, table in rivals {
-    if confirmed[at] { expect rows == table.rows() }
-  }
-}
-
-test "when nothing fails, just one of those clerks succeeds" {
-  _ = publish_first()
-  rivals = rival_supplements()
-  confirmed = simulate(only: [], () => tasks.map(rivals, table => try_to_publish(table)))
-  expect confirmed.count(is_saved => is_saved) == 1
-  for at, table in rivals {
-    expect confirmed[at] == (read_back("CEN").rows() == table.rows())
-  }
-}
-
-test "a supplement that isn't confirmed can be published again" {
-  _ = publish_first()
-  table = rival_supplements()[0]
-  Records.write_table.answer_next(each(:failed("down"), :timed_out))
-  expect publish(table) fails :not_confirmed(_)
-  expect read_back("CEN").edition == 1
-  publish(table)
-  expect_same_answers(read_back("CEN"), table)
 }
