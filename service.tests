@@ -1,7 +1,8 @@
 // Steps on the stand-in records service, which the other tests share.
 
 import ./renumbering {
-  Docket, OldNumber, Records, SavedTable, Table, prepare, prepare_supplement, publish, read_back,
+  Docket, Merger, OldNumber, Records, SavedTable, Table, prepare, prepare_supplement, publish,
+  read_back,
 }
 import ./samples { civil, cv, expect_same_answers, first_dockets, link_to, merger, north }
 
@@ -50,4 +51,13 @@ pub fn publish_mistyped_link() -> Table {
     civil(north("N4"), "2019-07-02"),
   ])
   publish_next()
+}
+
+// Lists just these dockets, and prepares the first edition or the next.
+pub fn prepare_next(merger: Merger, dockets: [Docket]) -> Table {
+  for division in [merger.first, merger.second] {
+    Records.replace_dockets(division, dockets.filter(docket => docket.number.division == division))
+  }
+
+  if Records.saved_table("CEN") is none { prepare(merger) } else { prepare_supplement("CEN") }
 }
