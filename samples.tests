@@ -3,7 +3,7 @@
 import time
 import ./dockets { Docket }
 import ./numbers { Merger, NewNumber, OldNumber, Serial }
-import ./tables { Table }
+import ./tables { Case, Table }
 
 pub fn merger() -> Merger { Merger { first: "North", second: "South", merged: "CEN" } }
 
@@ -79,4 +79,17 @@ pub fn sound_dockets() -> List<Docket> {
     civil(north("2"), "2019-03-01"),
     civil(south("1"), "2019-01-01"),
   ]
+}
+
+// Serials 1 and 3 are in conflict, and so are 2, 4 and 5. South's 1 waits on the second group.
+pub fn table_with_conflicts() -> Table {
+  var table = Table.empty(merger(), 2)
+  filed = date("2019-03-01")
+  for at in 1..=5 {
+    _ = table.add_lead(Case { number: north("{at}"), filed, edition: 1 }, 2019, "CV")
+  }
+
+  table.set_conflicts([[cv(5), cv(2), cv(4)], [cv(3), cv(1)]])
+  table.add_unplaced(south("1"), :in_conflict(Frozen.of([cv(2), cv(4), cv(5)])), filed)
+  table
 }

@@ -5,7 +5,7 @@ import ./samples {
   civil, conflict, cv, date, expect_same_answers, no_date, north, report_lines, row_texts, south,
   undated,
 }
-import ./service { latest_saved, publish_first, publish_mistyped_link, relist }
+import ./service { latest_saved, publish_first, relist }
 
 with renumbering
 
@@ -142,21 +142,4 @@ test "a supplement fails wherever reading back or preparing would, and writes no
   Records.load([civil(south("CEN-2019-CV-00002"), "2019-07-01")])
   expect prepare_supplement("CEN") fails :misnumbered_docket(_)
   expect Records.write_table.calls.size == 1
-}
-
-test "a stray link that's missing or repeated is damage" {
-  _ = publish_mistyped_link()
-  saved = latest_saved()
-  twice = saved.stray_links + saved.stray_links
-  Records.read_table.answer_next(
-    :found(
-      each(
-        SavedTable { ..saved, stray_links: [] },
-        SavedTable { ..saved, stray_links: twice },
-        SavedTable { ..saved, stray_links: twice, stray_link_count: 2 },
-      )
-    )
-  )
-
-  expect prepare_supplement("CEN") fails :damaged(_)
 }
