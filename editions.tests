@@ -1,4 +1,4 @@
-// Runs of editions on changing dockets, compared with a plain model of the ticket's rules.
+// Runs of editions on changing dockets, compared with a plain model of README.md and NOTES.md.
 
 import random
 import time
@@ -231,6 +231,67 @@ fn expect_as_modeled(table: Table, model: Model) {
   }
 }
 
+fn linked_to_leads(published: Table, docket: Docket) -> Docket {
+  consolidated_with = docket.consolidated_with.map(link => {
+    if published.look_up(link.printed) is :found(merged)
+        and number_given(link) is not none
+        and not published.report().contains("{docket.number}: its link to {merged} ") {
+      published.members(merged)[0]
+    } else {
+      link
+    }
+  })
+
+  Docket { ..docket, consolidated_with }
+}
+
+// These links were made before their numbers were published, so they can't mean those cases.
+type EarlyLinks = Set<(OldNumber, NewNumber)>
+
+fn early_links(published: Table, dockets: [Docket], before: EarlyLinks) -> EarlyLinks {
+  all = dockets.flat_map(docket => {
+    docket.consolidated_with.filter_map(link => (docket.number, try number_given(link)))
+  })
+
+  Set.of(all.filter(link => before.has(link) or published.entry(link.1) is none))
+}
+
+fn with_links_to_nothing(docket: Docket, early: EarlyLinks) -> Docket {
+  consolidated_with = docket.consolidated_with.map(link => {
+    is_early = number_given(link) is some(to) and early.has((docket.number, to))
+    if is_early { north(cv(999).text()) } else { link }
+  })
+
+  Docket { ..docket, consolidated_with }
+}
+
+fn new_numbers(table: Table) -> Set<NewNumber> { Set.of(table.rows().map(row => row.merged)) }
+
+data Published { table: Table, saved: SavedTable }
+
+// Publishes an edition for each seed, on a service of its own. Runs whose seeds begin alike share
+// those editions, as a service does with its backup.
+fn run_of(seeds: [u64]) -> List<Published> {
+  var dockets = List<Docket>(), run = List<Published>()
+  with Records = renumbering.FakeRecords.new() {
+    for at, seed in seeds {
+      var rng = random.new(seed)
+      change(edit rng, edit dockets, at > 0)
+      table = if at == 0 {
+        renumbering.prepare(merger())
+      } else {
+        renumbering.prepare_supplement("CEN")
+      }
+
+      renumbering.publish(table)
+      saved = latest_saved()
+      if run.last()?.saved != saved { run.push(Published { table, saved }) }
+    }
+  }
+
+  run
+}
+
 test "each edition matches the model, and reads back in any order" (seed: u64) {
   has_new_links = each(false, true)
   is_respelling = each(false, true)
@@ -261,20 +322,6 @@ test "each edition matches the model, and reads back in any order" (seed: u64) {
   }
 }
 
-fn linked_to_leads(published: Table, docket: Docket) -> Docket {
-  consolidated_with = docket.consolidated_with.map(link => {
-    if published.look_up(link.printed) is :found(merged)
-        and number_given(link) is not none
-        and not published.report().contains("{docket.number}: its link to {merged} ") {
-      published.members(merged)[0]
-    } else {
-      link
-    }
-  })
-
-  Docket { ..docket, consolidated_with }
-}
-
 test "an unreported link to a published number gives the same edition as one to its lead" (
   seed: u64,
 ) {
@@ -289,26 +336,6 @@ test "an unreported link to a published number gives the same edition as one to 
     expect_same_answers(renumbering.prepare_supplement("CEN"), table)
     renumbering.publish(table)
   }
-}
-
-// These links were made before their numbers were published, so they can't mean those cases.
-type EarlyLinks = Set<(OldNumber, NewNumber)>
-
-fn early_links(published: Table, dockets: [Docket], before: EarlyLinks) -> EarlyLinks {
-  all = dockets.flat_map(docket => {
-    docket.consolidated_with.filter_map(link => (docket.number, try number_given(link)))
-  })
-
-  Set.of(all.filter(link => before.has(link) or published.entry(link.1) is none))
-}
-
-fn with_links_to_nothing(docket: Docket, early: EarlyLinks) -> Docket {
-  consolidated_with = docket.consolidated_with.map(link => {
-    is_early = number_given(link) is some(to) and early.has((docket.number, to))
-    if is_early { north(cv(999).text()) } else { link }
-  })
-
-  Docket { ..docket, consolidated_with }
 }
 
 test "a link that's older than its number does no more than one to a number that nobody gets" (
@@ -328,8 +355,6 @@ test "a link that's older than its number does no more than one to a number that
     renumbering.publish(table)
   }
 }
-
-fn new_numbers(table: Table) -> Set<NewNumber> { Set.of(table.rows().map(row => row.merged)) }
 
 test "however placed dockets are respelled, none gets a second new number" (seed: u64) {
   var rng = random.new(seed), dockets = List<Docket>()
@@ -355,31 +380,6 @@ test "however placed dockets are respelled, none gets a second new number" (seed
 
     renumbering.publish(untouched)
   }
-}
-
-data Published { table: Table, saved: SavedTable }
-
-// Publishes an edition for each seed, on a service of its own. Runs whose seeds begin alike share
-// those editions, as a service does with its backup.
-fn run_of(seeds: [u64]) -> List<Published> {
-  var dockets = List<Docket>(), run = List<Published>()
-  with Records = renumbering.FakeRecords.new() {
-    for at, seed in seeds {
-      var rng = random.new(seed)
-      change(edit rng, edit dockets, at > 0)
-      table = if at == 0 {
-        renumbering.prepare(merger())
-      } else {
-        renumbering.prepare_supplement("CEN")
-      }
-
-      renumbering.publish(table)
-      saved = latest_saved()
-      if run.last()?.saved != saved { run.push(Published { table, saved }) }
-    }
-  }
-
-  run
 }
 
 test "an edition is saved just over the table that it was made from, on any service" (seed: u64) {

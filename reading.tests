@@ -8,6 +8,20 @@ import ./service { latest_saved, publish_first, read_as }
 
 with renumbering
 
+// This provider answers even if its wait was interrupted.
+type SlowRecords { saved: SavedTable }
+
+SlowRecords is Records {
+  fn read_dockets(self, _division: Str) -> Records.read_dockets { :unknown_division }
+
+  fn read_table(self, _division: Str) -> Records.read_table {
+    _ = tasks.sleep(1s)
+    :found(@saved)
+  }
+
+  fn write_table(self, _table: SavedTable) -> Records.write_table { :has_other_table }
+}
+
 test "a published table is read back without reading any dockets" {
   _ = publish_first()
   reads = Records.read_dockets.calls.size
@@ -46,20 +60,6 @@ test "a read that goes wrong gives no table" {
   _ = publish_first()
   Records.read_table.answer_next(each(:failed("down"), :timed_out, :canceled, :malformed))
   expect read_back("CEN") fails :table_not_read(_)
-}
-
-// This provider answers even if its wait was interrupted.
-type SlowRecords { saved: SavedTable }
-
-SlowRecords is Records {
-  fn read_dockets(self, _division: Str) -> Records.read_dockets { :unknown_division }
-
-  fn read_table(self, _division: Str) -> Records.read_table {
-    _ = tasks.sleep(1s)
-    :found(@saved)
-  }
-
-  fn write_table(self, _table: SavedTable) -> Records.write_table { :has_other_table }
 }
 
 test "a read that the caller's deadline cuts short gives no table" {

@@ -1,11 +1,12 @@
 import ./samples { cv, expect_same_answers, north, table_with_conflicts }
 
-test "a report ends with a line for each conflict" {
-  expect table_with_conflicts().report().replace("CEN-2019-CV-0000", "#").lines() == [
-    "1 (South): its group has several published numbers: #2, #4, #5",
-    "#1, #3: these are consolidated, but each keeps its own cases",
-    "#2, #4, #5: these are consolidated, but each keeps its own cases",
-  ]
+fn full_table() -> SavedTable {
+  SavedTable {
+    ..saved_form(table_with_conflicts()),
+    made_from: "00",
+    stray_links: [StrayLink { on: north("1"), to: cv(9) }],
+    stray_link_count: 1,
+  }
 }
 
 test "conflicts read back, in whatever order they come" {
@@ -16,15 +17,6 @@ test "conflicts read back, in whatever order they come" {
   }
 
   expect_same_answers(restore(saved), table)
-}
-
-fn full_table() -> SavedTable {
-  SavedTable {
-    ..saved_form(table_with_conflicts()),
-    made_from: "00",
-    stray_links: [StrayLink { on: north("1"), to: cv(9) }],
-    stray_link_count: 1,
-  }
 }
 
 test "a fingerprint stays the same in every release, and whichever division is named first" {

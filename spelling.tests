@@ -27,19 +27,19 @@ test "a character that doesn't show starts no second sequence" {
   expect new_texts(table) == ["CEN-2019-CV-00001", "CEN-2019-CV-00002"]
 }
 
-test "nor does a small or separately typed accented letter" {
+test "a small or separately typed accented letter starts no second sequence" {
   table = two_case_types("NIÑEZ", each("niñez", "NIN\u{303}EZ"))
   expect new_texts(table) == ["CEN-2019-NIÑEZ-00001", "CEN-2019-NIÑEZ-00002"]
 }
 
-test "nor does a capital sharp s" {
+test "a capital sharp s starts no second sequence" {
   table = two_case_types("Bußgeld", "BU\u{1e9e}GELD")
   expect new_texts(table) == ["CEN-2019-BUSSGELD-00001", "CEN-2019-BUSSGELD-00002"]
   expect table.look_up("cen-2019-bußgeld-00002") is :found(merged)
     and table.members(merged) == [south("1")]
 }
 
-test "nor does another form of a Greek letter" {
+test "another form of a Greek letter starts no second sequence" {
   (a, b) = each(("\u{3f4}", "\u{3b8}"), ("\u{1f80}\u{301}", "\u{1f84}"))
   expect two_case_types(a, b).rows().map(row => row.merged.serial) == [1, 2]
 }

@@ -1,4 +1,4 @@
-import ./samples { date, merger, north, south }
+import ./samples { date, merger, north, south, table_with_conflicts }
 
 fn case(number: OldNumber, filed: Str = "2019-03-01") -> Case {
   Case { number, filed: date(filed), edition: 1 }
@@ -111,4 +111,12 @@ test "an ambiguous text's numbers are in filing order, after those with a fault"
   numbers.add_unplaced(north("A"), :consolidated_with(south("A")), date("2019-03-02"))
   numbers.add_unplaced(south("A"), :faulty(:bad_year), none)
   expect numbers.look_up("a") == :ambiguous([south("A"), south("a"), north("A"), north("a")])
+}
+
+test "a report ends with a line for each conflict" {
+  expect table_with_conflicts().report().replace("CEN-2019-CV-0000", "#").lines() == [
+    "1 (South): its group has several published numbers: #2, #4, #5",
+    "#1, #3: these are consolidated, but each keeps its own cases",
+    "#2, #4, #5: these are consolidated, but each keeps its own cases",
+  ]
 }
