@@ -8,7 +8,8 @@ import ./renumbering {
   Docket, Records, SavedReason, SavedTable, UnplacedRow, prepare_supplement, publish, read_back,
 }
 import ./samples {
-  civil, cv, date, expect_same_answers, link_to, merger, north, south, table_with_conflicts,
+  civil, cv, date, expect_same_answers, link_to, merger, north, older_form, south,
+  table_with_conflicts,
 }
 import ./saving { saved_form }
 import ./service { latest_saved, prepare_next, publish_first, publish_mistyped_link, read_as }
@@ -224,6 +225,33 @@ test "a conflict, a lead and an unlisted number have to fit the rows" {
   expect_damaged(recounted(saved), "4 (North) ties with its lead, and was placed first")
 }
 
+test "a missing row is named before a misspelled case type" {
+  var saved = saved_form(publish_first())
+  for edit row in saved.rows { row.merged.case_type = "cv" }
+  saved.rows.retain(row => row.former != north("N2"))
+  expect_damaged(saved, "its rows come to 2, but 3 were saved")
+}
+
+test "swapped numbers are named before an untrue reason, and after a third division" {
+  var saved = saved_form(publish_first())
+  for at, serial in [2, 1, 1] { saved.rows[at].merged = cv(serial) }
+
+  var blaming = copy saved
+  blaming.unplaced[0].reason = :consolidated_with(north("N1"))
+  expect_damaged(blaming, "CEN-2019-CV-00002 was given out before CEN-2019-CV-00001")
+
+  saved.rows[2].former.division = "East"
+  expect_damaged(saved, "N2 (East) is in neither division")
+}
+
+test "a missing stray link is named after a repeated row, and before a third division" {
+  var saved = SavedTable { ..saved_form(publish_first()), stray_link_count: 1 }
+  saved.rows[2].former.division = "East"
+  expect_damaged(saved, "its stray links come to 0, but 1 were saved")
+  saved.rows[2] = saved.rows[0]
+  expect_damaged(saved, "N1 (North) is in it twice")
+}
+
 // For each altered table that still reads back, this finds the dockets and runs them.
 test "a published table reads back, and an altered one only if some dockets give it" (seed: u64) {
   var rng = random.new(seed), dockets = List<Docket>()
@@ -234,11 +262,8 @@ test "a published table reads back, and an altered one only if some dockets give
     publish(published)
     expect_same_answers(read_back("CEN"), published)
 
-    // So does the table as it was saved before stray links and fingerprints were kept.
     whole = latest_saved()
-    older = SavedTable { ..whole, made_from: none, stray_links: [], stray_link_count: 0 }
-    Records.read_table.answer_next(:found(older))
-    expect read_back("CEN").unplaced == published.unplaced
+    expect read_as(older_form(whole)).unplaced == published.unplaced
 
     for _ in 0..6 {
       saved = altered(edit rng, whole)

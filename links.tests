@@ -1,11 +1,11 @@
-// Links that give a published new number, or only look as if they do.
+// What a link leads to in a supplement. Stray links are in strays.tests.
 
 import ./renumbering { OldNumber, Records, prepare, prepare_supplement, publish }
 import ./samples {
   civil, conflict, cv, expect_same_answers, link_to, merger, no_date, north, report_lines,
   row_texts, south, undated,
 }
-import ./service { publish_first, relist }
+import ./service { publish_first, publish_next, relist }
 
 with renumbering
 
@@ -94,4 +94,29 @@ test "a new number stops a supplement as a docket's own number, and a first edit
   clash = north(each("CEN-2019-CV-00001", " cen-2019-cv-99"))
   Records.load([civil(clash, "2019-07-03")])
   expect prepare_supplement("CEN") fails :misnumbered_docket(named) and named == clash
+}
+
+test "a misspelled link makes a published number's text ambiguous until it's corrected" {
+  _ = publish_first()
+  Records.load([civil(north("N3"), "2019-07-01", [north("n1")])])
+  second = publish_next()
+  expect second.edition == 2 and second.newly_placed().is_empty()
+  expect second.unplaced.keys() == [north("n1"), south("S2"), north("N3")]
+  expect second.look_up("N1") == :ambiguous([north("n1"), north("N1")])
+  expect second.resolve(:former(north("N1"))) == cv(1)
+
+  relist(civil(north("N3"), "2019-07-01", [north("N1")]))
+  third = publish_next()
+  expect third.edition == 3 and third.resolve(:former(north("N3"))) == cv(1)
+  expect third.look_up("N1") == :found(cv(1))
+}
+
+test "blank links to one division count as one number, and can make a conflict" {
+  _ = publish_first()
+  relist(civil(north("N1"), "2019-03-01", [north("")]))
+  relist(civil(south("S1"), "2019-05-01", [north("")]))
+  second = publish_next()
+  expect second.edition == 2 and second.newly_placed().is_empty()
+  expect report_lines(second)
+    == [" (North): a consolidation link names it, but it's on neither docket", no_date, conflict]
 }

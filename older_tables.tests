@@ -1,8 +1,8 @@
 // Tables that were saved before `made_from` and `stray_links` were kept.
 
-import ./renumbering { Docket, Records, SavedTable, publish, read_back }
-import ./samples { civil, cv, first_dockets, link_to, north }
-import ./service { latest_saved, publish_mistyped_link, publish_next }
+import ./renumbering { Docket, Records, SavedTable, prepare_supplement, publish, read_back }
+import ./samples { civil, cv, first_dockets, link_to, north, older_form }
+import ./service { latest_saved, publish_first, publish_mistyped_link, publish_next, relist }
 
 with renumbering
 
@@ -25,8 +25,7 @@ OlderRecords is Records {
 
 test "an older table can be added to, and a link that it only named in a reason doesn't count" {
   second = publish_mistyped_link()
-  saved = latest_saved()
-  latest = SavedTable { ..saved, made_from: none, stray_links: [], stray_link_count: 0 }
+  latest = older_form(latest_saved())
   expect not latest.follows(none)
 
   dockets = first_dockets() + [civil(north("N3"), "2019-07-01", [link_to(cv(3))])]
@@ -36,4 +35,14 @@ test "an older table can be added to, and a link that it only named in a reason 
     expect third.edition == 3 and third.rows() == second.rows()
     expect third.report() == second.report()
   }
+}
+
+test "a link that an older table never reported counts if its number is already published" {
+  _ = publish_first()
+  relist(civil(north("N1"), "2019-03-01", [link_to(cv(3))]))
+  Records.load([civil(north("N4"), "2019-07-02")])
+  expect publish_next().conflicts.is_empty()
+
+  Records.read_table.answer_next(:found(older_form(latest_saved())))
+  expect prepare_supplement("CEN").conflicts == [[cv(1), cv(3)]]
 }

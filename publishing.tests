@@ -206,3 +206,12 @@ test "a supplement that isn't confirmed can be published again" {
   publish(table)
   expect_same_answers(read_back("CEN"), table)
 }
+
+test "a supplement has the same fingerprint of its first edition in every release" {
+  expect publish_first().made_from is none and read_back("CEN").made_from is none
+  Records.load([civil(north("N3"), "2019-07-01")])
+  second = publish_next()
+  expect second.edition == 2
+  expect second.made_from == "9baa832b45526f052dce86703f4bf9dcee73130f440f156cde337226d90f3d65"
+  expect read_back("CEN").made_from == second.made_from
+}

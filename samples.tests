@@ -3,6 +3,7 @@
 import time
 import ./dockets { Docket }
 import ./numbers { Merger, NewNumber, OldNumber, Serial }
+import ./saving { SavedTable }
 import ./tables { Case, Table }
 
 pub fn merger() -> Merger { Merger { first: "North", second: "South", merged: "CEN" } }
@@ -92,4 +93,9 @@ pub fn table_with_conflicts() -> Table {
   table.set_conflicts([[cv(5), cv(2), cv(4)], [cv(3), cv(1)]])
   table.add_unplaced(south("1"), :in_conflict(Frozen.of([cv(2), cv(4), cv(5)])), filed)
   table
+}
+
+// Returns the table as it was saved before fingerprints and stray links were kept.
+pub fn older_form(saved: SavedTable) -> SavedTable {
+  SavedTable { ..saved, made_from: none, stray_links: [], stray_link_count: 0 }
 }

@@ -3,6 +3,7 @@
 import unicode
 import ./renumbering { Docket, Merger, OldNumber, Records, Table }
 import ./samples { civil, north, south }
+import ./service { publish_first, publish_next }
 
 with renumbering
 
@@ -42,6 +43,19 @@ test "a capital sharp s starts no second sequence" {
 test "another form of a Greek letter starts no second sequence" {
   (a, b) = each(("\u{3f4}", "\u{3b8}"), ("\u{1f80}\u{301}", "\u{1f84}"))
   expect two_case_types(a, b).rows().map(row => row.merged.serial) == [1, 2]
+}
+
+test "a Turkish dotted capital starts its own sequence, and a dotless letter doesn't" {
+  _ = publish_first()
+  Records.load([
+    Docket { ..civil(north("N3"), "2019-07-01"), case_type: "İŞ" },
+    Docket { ..civil(south("S3"), "2019-07-02"), case_type: "iş" },
+    Docket { ..civil(south("S4"), "2019-07-03"), case_type: "ış" },
+  ])
+
+  second = publish_next()
+  expect second.edition == 2 and second.newly_placed() == [north("N3"), south("S3"), south("S4")]
+  expect new_texts(second)[3..] == ["CEN-2019-İŞ-00001", "CEN-2019-IŞ-00001", "CEN-2019-IŞ-00002"]
 }
 
 test "an old number with a sharp s is ambiguous with its capitals" {

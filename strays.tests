@@ -5,7 +5,7 @@ import ./samples {
   central, civil, cv, expect_same_answers, link_to, no_date, north, report_lines, row_texts, south,
   undated,
 }
-import ./service { publish_first, publish_mistyped_link, publish_next, relist }
+import ./service { publish_first, publish_mistyped_link, publish_next, relist, unlist }
 
 with renumbering
 
@@ -172,4 +172,19 @@ test "tidying a docket's number doesn't make its mistyped link count" {
   // While n3 is listed, this is another docket.
   Records.load([civil(north("N3"), "2019-07-03", [link_to(cv(3))])])
   expect prepare_supplement("CEN").members(cv(3)) == [north("N4"), north("N3")]
+}
+
+test "a mistyped link counts if its docket leaves for an edition and comes back" {
+  second = publish_mistyped_link()
+  n3 = north("N3")
+  expect second.edition == 2 and second.resolve(:former(north("N4"))) == cv(3)
+  expect second.stray_links.map(link => (link.on, link.to)) == [(n3, cv(3))]
+
+  unlist(n3)
+  third = publish_next()
+  expect third.edition == 3 and report_lines(third) == [no_date]
+
+  Records.load([civil(n3, "2019-07-01", [link_to(cv(3))])])
+  fourth = publish_next()
+  expect fourth.edition == 4 and row_texts(fourth)[3..] == ["N3 00003 lead", "N4 00003"]
 }

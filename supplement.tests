@@ -5,7 +5,7 @@ import ./samples {
   civil, conflict, cv, date, expect_same_answers, no_date, north, report_lines, row_texts, south,
   undated,
 }
-import ./service { latest_saved, publish_first, relist }
+import ./service { latest_saved, publish_first, publish_next, relist, unlist }
 
 with renumbering
 
@@ -142,4 +142,29 @@ test "a supplement fails wherever reading back or preparing would, and writes no
   Records.load([civil(south("CEN-2019-CV-00002"), "2019-07-01")])
   expect prepare_supplement("CEN") fails :misnumbered_docket(_)
   expect Records.write_table.calls.size == 1
+}
+
+test "a second, different case under a placed number is taken for the first" {
+  _ = publish_first()
+  Records.load([
+    Docket { ..civil(north("N1"), "2021-08-01"), case_type: "CR" },
+    Docket { ..civil(south("S3"), "2021-09-01", [north("N1")]), case_type: "CR" },
+  ])
+
+  second = publish_next()
+  expect second.edition == 2 and second.newly_placed() == [south("S3")]
+  expect second.resolve(:former(south("S3"))) == cv(1) and second.entry(cv(1))?.lead == north("N1")
+  expect report_lines(second) == [no_date]
+}
+
+test "once a reported docket is removed, its text finds the other division's case" {
+  _ = publish_first()
+  Records.load([undated(south("N1"))])
+  second = publish_next()
+  expect second.edition == 2 and second.look_up("N1") == :ambiguous([south("N1"), north("N1")])
+
+  unlist(south("N1"))
+  third = publish_next()
+  expect third.edition == 3 and third.look_up("N1") == :found(cv(1))
+  expect third.resolve(:former(south("N1"))) is none
 }
