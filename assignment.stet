@@ -1,9 +1,10 @@
-// Fills in the table from both divisions' dockets.
+// Makes the first edition from both divisions' dockets.
 
 import ./consolidation { Grouping, group, no_link_leaves }
 import ./dockets { Docket, has_fault, has_no_fault, is_listed, plain_case_type }
 import ./numbers { Merger, NewNumber, OldNumber }
-import ./tables { Case, Entry, Reason, Table }
+import ./placing { place }
+import ./tables { Entry, Reason, Table }
 
 pub fn assign_numbers(merger: Merger, dockets: [Docket]) -> Table {
   claim result.is_of(merger) and result.edition == 1
@@ -113,22 +114,7 @@ fn place_all(merger: Merger, grouping: Grouping) -> Table {
       }
     }
 
-    head = grouping.records[grouping.heads[at]]
-    match (record.status, head.status) {
-      (:faulty(fault), _) => table.add_unplaced(record.number, :faulty(fault), none)
-      (:sound(filing), :faulty(_)) => {
-        table.add_unplaced(record.number, :consolidated_with(head.number), filing.date)
-      }
-      (:sound(filing), :sound(_)) => {
-        case = Case { number: record.number, filed: filing.date, edition: 1 }
-        if grouping.heads[at] == at {
-          _ = table.add_lead(case, filing.year, filing.case_type)
-        } else {
-          merged = table.resolve(:former(head.number)) else panic("a lead is placed first")
-          table.add_member(case, merged)
-        }
-      }
-    }
+    place(edit table, record, grouping.records[grouping.heads[at]])
   }
 
   table

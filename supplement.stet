@@ -5,6 +5,7 @@ import ./consolidation { Grouping, Record, group, no_link_leaves }
 import ./dockets { Docket, Fault, has_fault, has_no_fault, is_justified, is_linked_to, is_listed }
 import ./links { Relinked, current_links, number_given }
 import ./numbers { NewNumber, OldNumber }
+import ./placing { follows_rules, place }
 import ./saving { saved_form, saved_reason }
 import ./tables { Case, StrayLink, Table }
 import ./tidying { is_tidied_from, numbers_of }
@@ -356,91 +357,6 @@ fn place_waiting(
   }))
 
   table
-}
-
-// `numbers` are the published numbers in the record's group, and `stray` its stray link, if any.
-fn place(
-  edit table: Table,
-  record: Record,
-  head: Record,
-  numbers: Frozen<List<NewNumber>>?,
-  stray: StrayLink?,
-) {
-  proved require not table.has(record.number)
-  proved require if numbers is some(all) {
-    every number in all.value { table.entry(number) is not none }
-  }
-
-  claim table.division == old table.division and table.edition == old table.edition
-  claim table.former_divisions == old table.former_divisions
-  claim every number: NewNumber {
-    if (old table).entry(number) is not none { table.entry(number) is not none }
-  }
-
-  claim every other: OldNumber {
-    other == record.number
-      or (table.places_alike(old table, other)
-        and identical(table.unplaced.get(other), (old table).unplaced.get(other)))
-  }
-
-  claim follows_rules(table, record, head, numbers, stray)
-  claim if numbers is none and record.number == head.number {
-    if table.resolve(:former(record.number)) is some(merged) { (old table).entry(merged) is none }
-  }
-
-  match (record.status, head.status) {
-    (:faulty(fault), _) => table.add_unplaced(record.number, :faulty(fault), none)
-    (:sound(filing), :faulty(_)) => {
-      table.add_unplaced(record.number, :consolidated_with(head.number), filing.date)
-    }
-    (:sound(filing), :sound(_)) if stray is some(link) => {
-      table.add_unplaced(record.number, :stray_link(link.on, link.to), filing.date)
-    }
-    (:sound(filing), :sound(_)) => {
-      case = Case { number: record.number, filed: filing.date, edition: table.edition }
-      if numbers is some(all) {
-        if all.value is [merged] {
-          table.add_member(case, merged)
-        } else {
-          table.add_unplaced(record.number, :in_conflict(all), filing.date)
-        }
-      } else if record.number == head.number {
-        _ = table.add_lead(case, filing.year, filing.case_type)
-      } else {
-        merged = table.resolve(:former(head.number)) else panic("a lead is placed first")
-        table.add_member(case, merged)
-      }
-    }
-  }
-}
-
-spec fn follows_rules(
-  table: Table,
-  record: Record,
-  head: Record,
-  numbers: Frozen<List<NewNumber>>?,
-  stray: StrayLink?,
-) -> Bool {
-  reason = table.unplaced.get(record.number)
-  match (record.status, head.status) {
-    (:faulty(fault), _) => reason is some(:faulty(given)) and given == fault
-    (:sound(_), :faulty(_)) => reason is some(:consolidated_with(other)) and other == head.number
-    (:sound(_), :sound(_)) if stray is some(link) => {
-      reason is some(:stray_link(on, to)) and on == link.on and to == link.to
-    }
-    (:sound(filing), :sound(_)) => if numbers is some(all) and all.value.size != 1 {
-      reason is some(:in_conflict(named)) and named.value == all.value
-    } else {
-      table.resolve(:former(record.number)) is some(merged)
-        and table.case(record.number)
-          == Case { number: record.number, filed: filing.date, edition: table.edition }
-        and if numbers is some(all) {
-          merged == all.value[0]
-        } else {
-          table.resolve(:former(head.number)) == merged
-        }
-    }
-  }
 }
 
 spec fn is_built_on(table: Table, published: Table) -> Bool {
