@@ -124,7 +124,7 @@ pub fn saved_form(table: Table) -> SavedTable {
   }
 }
 
-pub fn saved_reason(reason: Reason) -> SavedReason {
+fn saved_reason(reason: Reason) -> SavedReason {
   match reason {
     :faulty(fault) => :faulty(fault)
     :consolidated_with(other) => :consolidated_with(other)
@@ -305,4 +305,18 @@ pub proof fn saved_table_reads_back(table: Table) {
       and (every link: StrayLink { back.stray_links.has(link) == table.stray_links.has(link) })
       and every former: OldNumber { back.unplaced.has(former) == table.unplaced.has(former) }
   }
+}
+
+// The reasons are compared as they're saved, or a long conflict would be compared once for each.
+pub fn has_same_report(a: Table, b: Table) -> Bool {
+  claim if result {
+    every former: OldNumber { a.unplaced.has(former) == b.unplaced.has(former) }
+  }
+
+  claim if result { a.stray_links == b.stray_links }
+
+  a.stray_links == b.stray_links
+    and a.conflicts == b.conflicts
+    and a.unplaced.map((number, reason) => (number, saved_reason(reason)))
+      == b.unplaced.map((number, reason) => (number, saved_reason(reason)))
 }
