@@ -3,7 +3,6 @@
 
 import ./consolidation { Grouping, no_link_leaves }
 import ./dockets { Docket, has_no_fault, is_linked_to, is_listed }
-import ./links { Relinked, current_links, number_given }
 import ./numbers { NewNumber, OldNumber }
 import ./placing { follows_rules, place }
 import ./regrouping {
@@ -12,7 +11,6 @@ import ./regrouping {
 }
 import ./saving { has_same_report, saved_form }
 import ./tables { Case, StrayLink, Table }
-import ./tidying { is_tidied_from, numbers_of }
 
 // `dockets` and `strays` are what `current_links` returned, so each link here gives an old number.
 pub fn next_edition(published: Table, dockets: [Docket], strays: [StrayLink]) -> Table {
@@ -45,7 +43,8 @@ pub fn next_edition(published: Table, dockets: [Docket], strays: [StrayLink]) ->
   // A waiting case is only placed under the same number as all that it's linked with.
   claim every docket in dockets {
     every link in docket.consolidated_with {
-      if is_new(docket.number, result, published) or is_new(link, result, published) {
+      if is_newly_placed(docket.number, result, published)
+          or is_newly_placed(link, result, published) {
         result.resolve(:former(link)) == result.resolve(:former(docket.number))
       }
     }
@@ -53,7 +52,7 @@ pub fn next_edition(published: Table, dockets: [Docket], strays: [StrayLink]) ->
 
   // Each stray link is reported, and no case is placed while it has one.
   claim every stray: StrayLink { result.stray_links.has(stray) == strays.has(stray) }
-  claim every stray in strays { not is_new(stray.on, result, published) }
+  claim every stray in strays { not is_newly_placed(stray.on, result, published) }
 
   // No number goes to an unrelated case, so none is reused.
   claim every side: Set<OldNumber> {
@@ -64,7 +63,7 @@ pub fn next_edition(published: Table, dockets: [Docket], strays: [StrayLink]) ->
 
   // A case is placed with its docket's date, and only if its record has no fault.
   claim every former: OldNumber {
-    if is_new(former, result, published) {
+    if is_newly_placed(former, result, published) {
       has_no_fault(former, dockets)
         and result.case(former) is some(case)
         and case.edition == result.edition
@@ -85,7 +84,7 @@ pub fn next_edition(published: Table, dockets: [Docket], strays: [StrayLink]) ->
   }
 
   prove every former: OldNumber {
-    if is_new(former, table, published) {
+    if is_newly_placed(former, table, published) {
       grouping.positions.get(former) is some(at)
         and grouping.records[at].status is :sound(filing)
         and table.case(former)
@@ -95,7 +94,7 @@ pub fn next_edition(published: Table, dockets: [Docket], strays: [StrayLink]) ->
 
   prove every a: OldNumber {
     every b: OldNumber {
-      if is_new(a, table, published) and head_of(grouping, a) == head_of(grouping, b) {
+      if is_newly_placed(a, table, published) and head_of(grouping, a) == head_of(grouping, b) {
         table.resolve(:former(a)) == table.resolve(:former(b))
       }
     }
@@ -107,70 +106,7 @@ pub fn next_edition(published: Table, dockets: [Docket], strays: [StrayLink]) ->
   table
 }
 
-// A case that's placed with a link to a new number gets that number, which was already in print. A
-// link that's unpublished or was reported is reported, and keeps its own case waiting.
-pub proof fn a_case_gets_the_number_that_its_link_gives(
-  published: Table,
-  listed: List<Docket>,
-  current: Relinked,
-  table: Table,
-  docket: Docket,
-  link: OldNumber,
-) {
-  require published.has_none_that_reads_as_new()
-  require listed.has(docket) and docket.consolidated_with.has(link)
-
-  require current_links(published, listed) returns _ and current == current_links(published, listed)
-  require next_edition(published, current.dockets, current.strays) returns _
-  require identical(table, next_edition(published, current.dockets, current.strays))
-
-  claim if number_given(link, published) is some(merged)
-      and is_new(docket.number, table, published) {
-    published.entry(merged) is not none and table.resolve(:former(docket.number)) == merged
-  }
-
-  claim if number_given(link, published) is some(to) {
-    stray = StrayLink { on: docket.number, to }
-    if published.entry(to) is none or published.has_reported(stray) {
-      table.stray_links.has(stray) and not is_new(docket.number, table, published)
-    }
-  }
-
-  if number_given(link, published) is some(merged) and listed.find(docket) is some(at) {
-    if not current.strays.has(StrayLink { on: docket.number, to: merged }) {
-      prove published.entry(merged) is some(entry)
-        and current.dockets[at].consolidated_with.has(entry.lead)
-        and table.resolve(:former(entry.lead)) == merged
-    }
-  }
-}
-
-// Tidying a placed case's number never gives it a second new number.
-pub proof fn a_tidied_case_keeps_its_number(
-  published: Table,
-  listed: List<Docket>,
-  current: Relinked,
-  table: Table,
-  docket: Docket,
-  was: OldNumber,
-) {
-  require published.has_none_that_reads_as_new() and published.has_placed(was)
-  require listed.has(docket) and is_tidied_from(docket.number, was, published, numbers_of(listed))
-
-  require current_links(published, listed) returns _ and current == current_links(published, listed)
-  require next_edition(published, current.dockets, current.strays) returns _
-  require identical(table, next_edition(published, current.dockets, current.strays))
-
-  claim if is_new(docket.number, table, published) {
-    table.resolve(:former(docket.number)) == published.resolve(:former(was))
-  }
-
-  if listed.find(docket) is some(at) and not published.has_placed(docket.number) {
-    prove current.dockets[at].consolidated_with.has(was)
-  }
-}
-
-spec fn is_new(former: OldNumber, table: Table, published: Table) -> Bool {
+pub spec fn is_newly_placed(former: OldNumber, table: Table, published: Table) -> Bool {
   table.has_placed(former) and not published.has_placed(former)
 }
 
