@@ -2,6 +2,7 @@
 // shown that it keeps the claims of `Table`, so these are the rules that depend on how it was made.
 
 import ./numbers { NewNumber, OldNumber, as_new, filing_order, plain_spelling }
+import ./older_tables { is_wrongly_left_out, reported_links }
 import ./tables { Case, Edition, Reason, Row, StrayLink, Table }
 
 pub data Damage { why: Text }
@@ -125,7 +126,7 @@ fn check_report(table: Table, histories: Histories) fails Damage {
     }
   }
 
-  for link in table.reported_links().keys().sorted_by(link => link.order()) {
+  for link in reported_links(table).keys().sorted_by(link => link.order()) {
     if not can_be_stray(table, histories, link) {
       fail Damage { why: "{link.on} can't have a stray link to {link.to}" }
     }
@@ -161,8 +162,7 @@ fn can_be_stray(table: Table, histories: Histories, link: StrayLink) -> Bool {
     return false
   }
 
-  // Only a table from before `made_from` was kept may leave a link out of its list.
-  if table.made_from is not none and not table.stray_links.has(link) { return false }
+  if is_wrongly_left_out(table, link) { return false }
 
   // The link is on a docket, and has held back that docket's group.
   if table.resolve(:former(link.on)) is some(merged) {

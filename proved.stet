@@ -3,6 +3,7 @@
 import ./dockets { Docket }
 import ./links { Relinked, current_links, number_given }
 import ./numbers { OldNumber }
+import ./older_tables { has_reported }
 import ./supplement { is_newly_placed, next_edition }
 import ./tables { StrayLink, Table }
 import ./tidying { is_tidied_from, numbers_of }
@@ -31,7 +32,7 @@ pub proof fn a_case_gets_the_number_that_its_link_gives(
 
   claim if number_given(link, published) is some(to) {
     stray = StrayLink { on: docket.number, to }
-    if published.entry(to) is none or published.has_reported(stray) {
+    if published.entry(to) is none or has_reported(published, stray) {
       table.stray_links.has(stray) and not is_newly_placed(docket.number, table, published)
     }
   }

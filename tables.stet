@@ -359,24 +359,6 @@ pub fn Table.report(self) -> Text {
   report
 }
 
-// A table that was saved before `stray_links` was kept only names such links in its reasons.
-internal spec fn Table.has_reported(self, link: StrayLink) -> Bool {
-  @stray_links.has(link) or any _, reason in @unplaced {
-    reason is :stray_link(on, to) and link == StrayLink { on, to }
-  }
-}
-
-internal fn Table.reported_links(self) -> Set<StrayLink> {
-  claim every link: StrayLink { result.has(link) == @has_reported(link) }
-
-  var links = @stray_links
-  for _, reason in @unplaced {
-    if reason is :stray_link(on, to) { links.add(StrayLink { on, to }) }
-  }
-
-  links
-}
-
 internal fn Table.empty(merger: Merger, edition: Edition = 1) -> Table {
   claim result.is_of(merger) and result.edition == edition and result.unplaced.is_empty()
   claim every former: OldNumber {

@@ -3,6 +3,7 @@
 
 import ./dockets { Docket, is_listed }
 import ./numbers { NewNumber, OldNumber, plain_spelling }
+import ./older_tables { has_reported, reported_links }
 import ./tables { StrayLink, Table }
 
 pub fn numbers_of(dockets: [Docket]) -> Set<OldNumber> {
@@ -82,11 +83,11 @@ pub spec fn is_tidied_link(
 pub fn still_reported(published: Table, listed: Set<OldNumber>) -> Set<StrayLink> {
   claim every link: StrayLink {
     result.has(link)
-      == (published.has_reported(link)
+      == (has_reported(published, link)
         or (listed.has(link.on) and is_carried_over(link, published, listed)))
   }
 
-  var reported = published.reported_links()
+  var reported = reported_links(published)
   if reported.all(link => listed.has(link.on)) { return reported }
 
   by_docket = numbers_by_docket(reported.keys())
@@ -94,7 +95,7 @@ pub fn still_reported(published: Table, listed: Set<OldNumber>) -> Set<StrayLink
   for at, on in numbers {
     invariant every link: StrayLink {
       reported.has(link)
-        == (published.has_reported(link)
+        == (has_reported(published, link)
           or (numbers[..at].has(link.on) and is_carried_over(link, published, listed)))
     }
 
@@ -107,7 +108,7 @@ pub fn still_reported(published: Table, listed: Set<OldNumber>) -> Set<StrayLink
 spec fn is_carried_over(link: StrayLink, published: Table, listed: Set<OldNumber>) -> Bool {
   any was: OldNumber {
     is_tidied_from(link.on, was, published, listed)
-      and published.has_reported(StrayLink { on: was, to: link.to })
+      and has_reported(published, StrayLink { on: was, to: link.to })
   }
 }
 
@@ -137,7 +138,9 @@ fn carried_over(
   by_docket: ByDocket,
   on: OldNumber,
 ) -> List<StrayLink> {
-  proved require every link: StrayLink { has_link(by_docket, link) == published.has_reported(link) }
+  proved require every link: StrayLink {
+    has_link(by_docket, link) == has_reported(published, link)
+  }
 
   claim every link: StrayLink {
     result.has(link) == (link.on == on and is_carried_over(link, published, listed))
