@@ -75,6 +75,12 @@ pub fn as_new(number: OldNumber, code: DivisionCode) -> NewNumber? {
 
 pub fn looks_new(number: OldNumber, code: DivisionCode) -> Bool { as_new(number, code) is not none }
 
+// The text is read as in `look_up`, and the link's own division plays no part.
+pub spec fn number_given(link: OldNumber, code: DivisionCode) -> NewNumber? {
+  merged = NewNumber.parse(plain_spelling(link.printed))
+  if merged?.division == code { merged } else { none }
+}
+
 pub spec fn reads_as_new(number: OldNumber, code: DivisionCode) -> Bool {
   NewNumber.parse(plain_spelling(number.printed)) is some(merged) and merged.division == code
 }

@@ -1,8 +1,8 @@
 // Lemmas on what a supplement does with links, from the dockets as they were listed.
 
 import ./dockets { Docket }
-import ./links { Relinked, current_links, number_given }
-import ./numbers { OldNumber }
+import ./links { Relinked, current_links }
+import ./numbers { OldNumber, number_given }
 import ./older_tables { has_reported }
 import ./supplement { is_newly_placed, next_edition }
 import ./tables { StrayLink, Table }
@@ -25,19 +25,19 @@ pub proof fn a_case_gets_the_number_that_its_link_gives(
   require next_edition(published, current.dockets, current.strays) returns _
   require identical(table, next_edition(published, current.dockets, current.strays))
 
-  claim if number_given(link, published) is some(merged)
+  claim if number_given(link, published.division) is some(merged)
       and is_newly_placed(docket.number, table, published) {
     published.entry(merged) is not none and table.resolve(:former(docket.number)) == merged
   }
 
-  claim if number_given(link, published) is some(to) {
+  claim if number_given(link, published.division) is some(to) {
     stray = StrayLink { on: docket.number, to }
     if published.entry(to) is none or has_reported(published, stray) {
       table.stray_links.has(stray) and not is_newly_placed(docket.number, table, published)
     }
   }
 
-  if number_given(link, published) is some(merged) and listed.find(docket) is some(at) {
+  if number_given(link, published.division) is some(merged) and listed.find(docket) is some(at) {
     if not current.strays.has(StrayLink { on: docket.number, to: merged }) {
       prove published.entry(merged) is some(entry)
         and current.dockets[at].consolidated_with.has(entry.lead)

@@ -2,9 +2,8 @@
 // it's still the same case, so a supplement goes by `is_tidied_from` alone.
 
 import ./dockets { Docket, is_listed }
-import ./numbers { NewNumber, OldNumber, plain_spelling }
-import ./older_tables { has_reported, reported_links }
-import ./tables { StrayLink, Table }
+import ./numbers { OldNumber, plain_spelling }
+import ./tables { Table }
 
 pub fn numbers_of(dockets: [Docket]) -> Set<OldNumber> {
   claim every number: OldNumber { result.has(number) == is_listed(number, dockets) }
@@ -25,7 +24,12 @@ pub spec fn is_tidied_from(
     and plain_spelling(was.printed) == plain_spelling(number.printed)
 }
 
-fn earlier_numbers(published: Table, listed: Set<OldNumber>, number: OldNumber) -> List<OldNumber> {
+// Returns the placed and reported numbers that this one was tidied from.
+pub fn earlier_numbers(
+  published: Table,
+  listed: Set<OldNumber>,
+  number: OldNumber,
+) -> List<OldNumber> {
   claim every was: OldNumber {
     result.has(was) == is_tidied_from(number, was, published, listed)
   }
@@ -76,88 +80,4 @@ pub spec fn is_tidied_link(
   not published.has_placed(on)
     and published.has_placed(link)
     and is_tidied_from(on, link, published, listed)
-}
-
-// Returns the links that the published edition reported, each also under any number that its docket
-// has been tidied to. Otherwise tidying a number would make its mistyped link count.
-pub fn still_reported(published: Table, listed: Set<OldNumber>) -> Set<StrayLink> {
-  claim every link: StrayLink {
-    result.has(link)
-      == (has_reported(published, link)
-        or (listed.has(link.on) and is_carried_over(link, published, listed)))
-  }
-
-  var reported = reported_links(published)
-  if reported.all(link => listed.has(link.on)) { return reported }
-
-  by_docket = numbers_by_docket(reported.keys())
-  numbers = listed.keys()
-  for at, on in numbers {
-    invariant every link: StrayLink {
-      reported.has(link)
-        == (has_reported(published, link)
-          or (numbers[..at].has(link.on) and is_carried_over(link, published, listed)))
-    }
-
-    reported.extend(carried_over(published, listed, by_docket, on))
-  }
-
-  reported
-}
-
-spec fn is_carried_over(link: StrayLink, published: Table, listed: Set<OldNumber>) -> Bool {
-  any was: OldNumber {
-    is_tidied_from(link.on, was, published, listed)
-      and has_reported(published, StrayLink { on: was, to: link.to })
-  }
-}
-
-// The new numbers that each docket has a reported link to.
-type ByDocket = Map<OldNumber, List<NewNumber>>
-
-spec fn has_link(by_docket: ByDocket, link: StrayLink) -> Bool {
-  by_docket.get(link.on) is some(numbers) and numbers.has(link.to)
-}
-
-fn numbers_by_docket(links: [StrayLink]) -> ByDocket {
-  claim every link: StrayLink { has_link(result, link) == links.has(link) }
-
-  var by_docket = ByDocket()
-  for at, link in links {
-    invariant every done: StrayLink { has_link(by_docket, done) == links[..at].has(done) }
-
-    by_docket.get_or_insert(link.on, []).push(link.to)
-  }
-
-  by_docket
-}
-
-fn carried_over(
-  published: Table,
-  listed: Set<OldNumber>,
-  by_docket: ByDocket,
-  on: OldNumber,
-) -> List<StrayLink> {
-  proved require every link: StrayLink {
-    has_link(by_docket, link) == has_reported(published, link)
-  }
-
-  claim every link: StrayLink {
-    result.has(link) == (link.on == on and is_carried_over(link, published, listed))
-  }
-
-  earlier = earlier_numbers(published, listed, on)
-  var carried = List<StrayLink>()
-  for at, was in earlier {
-    invariant every link: StrayLink {
-      carried.has(link)
-        == (link.on == on and any done in earlier[..at] {
-          has_link(by_docket, StrayLink { on: done, to: link.to })
-        })
-    }
-
-    if by_docket.get(was) is some(numbers) { carried += numbers.map(to => StrayLink { on, to }) }
-  }
-
-  carried
 }
