@@ -5,7 +5,7 @@ import ./dockets { Docket }
 import ./numbers { OldNumber, as_new, number_given, reads_as_new }
 import ./strays { StrayRule }
 import ./tables { StrayLink, Table }
-import ./tidying { is_tidied_link, link_tidied, numbers_of }
+import ./tidying { is_tidied_link, numbers_of, tidied_links }
 
 // Dockets whose links all give old numbers, and the stray links that were taken off them.
 pub data Relinked { dockets: List<Docket>, strays: List<StrayLink> }
@@ -20,72 +20,46 @@ pub fn current_links(published: Table, take dockets: List<Docket>) -> Relinked {
 
   // A docket has the links that count and those that tidying adds, and no others.
   spec rule = StrayRule.new(published, numbers_of(old dockets))
-  claim if published.has_none_that_reads_as_new() {
-    every at, docket in old dockets {
-      every former: OldNumber {
-        result.dockets[at].consolidated_with.has(former)
-          == (is_tidied_link(docket.number, former, published, numbers_of(old dockets))
-            or any link in docket.consolidated_with { leads_to(docket.number, link, former, rule) })
-      }
+  claim every at, docket in old dockets {
+    every former: OldNumber {
+      result.dockets[at].consolidated_with.has(former)
+        == (is_tidied_link(docket.number, former, published, numbers_of(old dockets))
+          or any link in docket.consolidated_with { leads_to(docket.number, link, former, rule) })
     }
   }
 
-  claim if published.has_none_that_reads_as_new() {
-    every stray: StrayLink {
-      result.strays.has(stray) == any docket in old dockets { rule.is_stray_on(docket, stray) }
-    }
+  claim every stray: StrayLink {
+    result.strays.has(stray) == any docket in old dockets { rule.is_stray_on(docket, stray) }
   }
 
   claim if published.has_none_that_reads_as_new() {
     every docket in result.dockets { are_all_old(docket.consolidated_with, published) }
   }
 
-  listed = numbers_of(dockets)
-  linked = link_tidied(published, listed, dockets)
-  relink(StrayRule.new(published, listed), linked)
-}
-
-pub fn relink(rule: StrayRule, take dockets: List<Docket>) -> Relinked {
-  // Only links change, and none is lost or made up.
-  claim result.dockets.size == (old dockets).size
-  claim every at, docket in old dockets { is_relinked(result.dockets[at], docket, rule) }
-
-  claim every stray: StrayLink {
-    result.strays.has(stray) == any docket in old dockets { rule.is_stray_on(docket, stray) }
-  }
-
-  claim if rule.published.has_none_that_reads_as_new() {
-    every docket in result.dockets { are_all_old(docket.consolidated_with, rule.published) }
-  }
-
-  // The proofs that compare two calls need the order too.
+  // The lemmas below need the order too.
+  claim numbers_of(old dockets) returns _
+    and StrayRule.new(published, numbers_of(old dockets)) returns _
   claim every at, docket in old dockets {
-    old_links(rule, docket.number, docket.consolidated_with) returns _
+    links_that_count(rule, numbers_of(old dockets), docket) returns _
       and result.dockets[at].consolidated_with
-        == old_links(rule, docket.number, docket.consolidated_with)
+        == links_that_count(rule, numbers_of(old dockets), docket)
   }
 
-  strays = dockets.flat_map(docket => rule.strays_on(docket))
+  listed = numbers_of(dockets)
+  stray_rule = StrayRule.new(published, listed)
+  strays = dockets.flat_map(docket => stray_rule.strays_on(docket))
   prove every stray in strays {
-    any docket in dockets { rule.strays_on(docket).has(stray) }
+    any docket in dockets { stray_rule.strays_on(docket).has(stray) }
   }
 
   for edit docket in dockets {
-    docket.consolidated_with = old_links(rule, docket.number, docket.consolidated_with)
+    docket.consolidated_with = links_that_count(stray_rule, listed, docket)
   }
 
   Relinked { dockets, strays }
 }
 
-pub spec fn is_relinked(relinked: Docket, docket: Docket, rule: StrayRule) -> Bool {
-  relinked == Docket { ..docket, consolidated_with: relinked.consolidated_with }
-    and every former: OldNumber {
-      relinked.consolidated_with.has(former)
-        == any link in docket.consolidated_with { leads_to(docket.number, link, former, rule) }
-    }
-}
-
-pub spec fn leads_to(on: OldNumber, link: OldNumber, former: OldNumber, rule: StrayRule) -> Bool {
+spec fn leads_to(on: OldNumber, link: OldNumber, former: OldNumber, rule: StrayRule) -> Bool {
   if number_given(link, rule.published.division) is some(to) {
     rule.published.entry(to)?.lead == former and not rule.reported.has(StrayLink { on, to })
   } else {
@@ -95,6 +69,11 @@ pub spec fn leads_to(on: OldNumber, link: OldNumber, former: OldNumber, rule: St
 
 pub spec fn are_all_old(links: [OldNumber], published: Table) -> Bool {
   every link in links { not reads_as_new(link, published.division) }
+}
+
+fn links_that_count(rule: StrayRule, listed: Set<OldNumber>, docket: Docket) -> List<OldNumber> {
+  old_links(rule, docket.number, docket.consolidated_with)
+    + tidied_links(rule.published, listed, docket.number)
 }
 
 fn old_links(rule: StrayRule, on: OldNumber, links: [OldNumber]) -> List<OldNumber> {
@@ -114,11 +93,22 @@ fn old_link(rule: StrayRule, on: OldNumber, link: OldNumber) -> OldNumber? {
   if rule.is_stray(StrayLink { on, to }) { none } else { rule.published.entry(to)?.lead }
 }
 
-pub proof fn old_links_are_left_alone(rule: StrayRule, dockets: List<Docket>) {
-  require every docket in dockets { are_all_old(docket.consolidated_with, rule.published) }
+// If no link gives a new number, all that changes is that the links for tidied numbers are added.
+pub proof fn old_links_are_left_alone(published: Table, dockets: List<Docket>) {
+  require every docket in dockets { are_all_old(docket.consolidated_with, published) }
+  require current_links(published, dockets) returns _
 
-  claim relink(rule, dockets).dockets == dockets
-  claim relink(rule, dockets).strays.is_empty()
+  spec current = current_links(published, dockets)
+  spec rule = StrayRule.new(published, numbers_of(dockets))
+  claim every at, docket in dockets {
+    current.dockets[at] == Docket {
+      ..docket,
+      consolidated_with: docket.consolidated_with
+        + tidied_links(rule.published, numbers_of(dockets), docket.number),
+    }
+  }
+
+  claim current.strays.is_empty()
 
   prove every docket in dockets {
     old_links(rule, docket.number, docket.consolidated_with) == docket.consolidated_with
@@ -126,9 +116,7 @@ pub proof fn old_links_are_left_alone(rule: StrayRule, dockets: List<Docket>) {
     all_old_links_stay(rule, docket.number, docket.consolidated_with)
   }
 
-  prove if relink(rule, dockets).strays.first() is some(stray) {
-    relink(rule, dockets).strays.has(stray)
-  }
+  prove if current.strays.first() is some(stray) { current.strays.has(stray) }
 }
 
 proof fn all_old_links_stay(rule: StrayRule, on: OldNumber, links: [OldNumber]) {
@@ -139,22 +127,26 @@ proof fn all_old_links_stay(rule: StrayRule, on: OldNumber, links: [OldNumber]) 
   if links.size > 0 { all_old_links_stay(rule, on, links[..links.size - 1]) }
 }
 
-// An edition is made from what `relink` returns, and it puts the strays in order.
+// An edition is made from what `current_links` returns, and it puts the strays in order.
 pub proof fn a_new_number_is_as_good_as_its_lead(
-  rule: StrayRule,
+  published: Table,
   a: List<Docket>,
   b: List<Docket>,
 ) {
-  require rule.published.has_none_that_reads_as_new()
+  require published.has_none_that_reads_as_new()
+  require current_links(published, a) returns _ and current_links(published, b) returns _
+
+  spec rule = StrayRule.new(published, numbers_of(a))
+
   require a.size == b.size
   require every at, docket in a { has_leads_for(b[at], docket, rule) }
-  require relink(rule, a) returns _ and relink(rule, b) returns _
 
-  claim relink(rule, a).dockets == relink(rule, b).dockets
+  claim current_links(published, a).dockets == current_links(published, b).dockets
   claim every stray: StrayLink {
-    relink(rule, a).strays.has(stray) == relink(rule, b).strays.has(stray)
+    current_links(published, a).strays.has(stray) == current_links(published, b).strays.has(stray)
   }
 
+  prove identical(numbers_of(a), numbers_of(b))
   prove every at in 0..a.size {
     old_links(rule, a[at].number, a[at].consolidated_with)
         == old_links(rule, b[at].number, b[at].consolidated_with)

@@ -38,37 +38,14 @@ pub fn earlier_numbers(
   alike.filter(was => was.division == number.division and not listed.has(was))
 }
 
-// Links each waiting docket to the placed numbers that it was tidied from.
-pub fn link_tidied(
-  published: Table,
-  listed: Set<OldNumber>,
-  take dockets: List<Docket>,
-) -> List<Docket> {
-  claim result.size == (old dockets).size
-  claim every at, docket in old dockets { has_tidied_links(result[at], docket, published, listed) }
-
-  for edit docket in dockets {
-    if not published.has_placed(docket.number) {
-      earlier = earlier_numbers(published, listed, docket.number)
-      docket.consolidated_with += earlier.filter(was => published.has_placed(was))
-    }
+// A waiting docket counts as linked to the placed numbers that it was tidied from.
+pub fn tidied_links(published: Table, listed: Set<OldNumber>, on: OldNumber) -> List<OldNumber> {
+  claim every link: OldNumber {
+    result.has(link) == is_tidied_link(on, link, published, listed)
   }
 
-  dockets
-}
-
-pub spec fn has_tidied_links(
-  linked: Docket,
-  docket: Docket,
-  published: Table,
-  listed: Set<OldNumber>,
-) -> Bool {
-  linked == Docket { ..docket, consolidated_with: linked.consolidated_with }
-    and every link: OldNumber {
-      linked.consolidated_with.has(link)
-        == (docket.consolidated_with.has(link)
-          or is_tidied_link(docket.number, link, published, listed))
-    }
+  if published.has_placed(on) { return [] }
+  earlier_numbers(published, listed, on).filter(was => published.has_placed(was))
 }
 
 pub spec fn is_tidied_link(
