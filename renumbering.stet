@@ -7,7 +7,8 @@ import ./assignment { assign_numbers }
 import ./dockets { is_linked_to, is_listed }
 import ./links { Relinked, current_links }
 import ./numbers { looks_new, reads_as_new }
-import ./saving { restore, saved_form }
+import ./restoring { restore }
+import ./saving { saved_form }
 import ./supplement { next_edition }
 import ./tables
 

@@ -1,3 +1,4 @@
+import ./restoring { restore }
 import ./samples { cv, expect_same_answers, north, table_with_conflicts }
 
 fn full_table() -> SavedTable {
