@@ -1,33 +1,110 @@
-// Checks that some dockets could have given a table that was read back. Rebuilding it has already
-// shown that it keeps the claims of `Table`, so these are the rules that depend on how it was made.
+// The checks that a saved table has to pass, so that it only reads back if some dockets could give
+// it. They're in the order that `restore` makes them. The first that fails gives the message, so a
+// change of order changes what's said of a table with two kinds of damage.
 
-import ./numbers { NewNumber, OldNumber, as_new, filing_order, plain_spelling }
+import ./numbers { NewNumber, OldNumber, as_new, filing_order, looks_new, plain_spelling }
 import ./older_tables { is_wrongly_left_out, reported_links }
+import ./saving { SavedTable, UnplacedRow }
 import ./tables { Case, Edition, Reason, Row, StrayLink, Table }
 
 pub data Damage { why: Text }
+
+// Checks what can be seen before the table is rebuilt.
+pub fn check_saved(saved: SavedTable) fails Damage {
+  check_count("rows", saved.rows.size, saved.row_count)
+  check_count("unplaced numbers", saved.unplaced.size, saved.unplaced_count)
+  in_conflict = saved.conflicts.sum(numbers => numbers.size)
+  check_count("numbers in conflict", in_conflict, saved.numbers_in_conflict)
+  if saved.edition == Int.max_value() { fail Damage { why: "no edition could follow it" } }
+}
+
+fn check_count(what: Str, found: Int, saved: Int) fails Damage {
+  if found != saved {
+    fail Damage { why: "its {what} come to {found}, but {saved} were saved" }
+  }
+}
+
+// Checks a row against the part of the table that's been rebuilt, which has the leads first.
+pub fn check_can_place(table: Table, row: Row) fails Damage {
+  Row { former, merged, is_lead, filed, edition } = row
+  check_can_add(table, former)
+  if merged.division != table.division { fail Damage { why: "{merged} has another code" } }
+  if edition > table.edition { fail Damage { why: "{former} is from a later edition" } }
+
+  if is_lead {
+    if table.entry(merged) is not none { fail Damage { why: "{merged} has more than one lead" } }
+  } else {
+    entry = table.entry(merged) else fail Damage { why: "{merged} has no lead" }
+    if filed.day_number() < entry.filed.day_number() {
+      fail Damage { why: "{former} was filed before its lead" }
+    }
+  }
+}
+
+fn check_can_add(table: Table, former: OldNumber) fails Damage {
+  if table.has(former) { fail Damage { why: "{former} is in it twice" } }
+  if looks_new(former, table.division) { fail Damage { why: "{former} looks like a new number" } }
+}
+
+// `given` is the number that a lead gets in its turn, and `saved` is the one in its row.
+pub fn check_no_gap(given: NewNumber, saved: NewNumber) fails Damage {
+  if given != saved { fail Damage { why: "{given} has no lead" } }
+}
+
+pub fn check_conflicts(table: Table, conflicts: [List<NewNumber>]) fails Damage {
+  var seen = Set<NewNumber>()
+  for numbers in conflicts {
+    if numbers.size < 2 { fail Damage { why: "a conflict has fewer than two numbers" } }
+    for number in numbers {
+      if table.entry(number) is none { fail Damage { why: "{number} has no lead" } }
+      if seen.has(number) { fail Damage { why: "{number} is among its conflicts twice" } }
+      seen.add(number)
+    }
+  }
+}
+
+// `conflicts` are the table's, by their first numbers.
+pub fn check_can_report(
+  table: Table,
+  row: UnplacedRow,
+  conflicts: Map<NewNumber, Frozen<List<NewNumber>>>,
+) fails Damage {
+  check_can_add(table, row.former)
+  if row.reason is :in_conflict(first) and not conflicts.has(first) {
+    fail Damage { why: "no conflict begins with {first}" }
+  }
+}
 
 // The case that a new number was given out for, and the last edition that placed one under it.
 type History { first: Case, latest: Edition }
 type Histories = Map<NewNumber, History>
 
-// `rows` are the table's, in any order.
-pub fn check_possible(table: Table, rows: [Row]) fails Damage {
+// A rebuilt table keeps the claims of `Table`, so these are the rules that depend on how it was
+// made.
+pub fn check_rebuilt(table: Table, saved: SavedTable) fails Damage {
   claim if succeeds {
     table.former_divisions.0 != table.former_divisions.1
-      and every row in rows { is_well_formed(row, table.former_divisions) }
+      and every row in saved.rows { is_well_formed(row, table.former_divisions) }
   }
 
+  check_stray_count(table, saved)
   (first, second) = table.former_divisions
   if first == second { fail Damage { why: "its two divisions are the same" } }
   if table.edition == 1 and table.made_from is not none {
     fail Damage { why: "it's a first edition, but was made from another" }
   }
 
-  for row in rows { check_row(table, row) }
-  histories = histories_of(rows)
+  for row in saved.rows { check_row(table, row) }
+  histories = histories_of(saved.rows)
   check_serials(histories)
   check_report(table, histories)
+}
+
+// This isn't among the counts of `check_saved`, since a repeated link only shows in the table's
+// set.
+fn check_stray_count(table: Table, saved: SavedTable) fails Damage {
+  check_count("stray links", saved.stray_links.size, saved.stray_link_count)
+  check_count("different stray links", table.stray_links.size, saved.stray_link_count)
 }
 
 pub spec fn is_well_formed(row: Row, divisions: (Text, Text)) -> Bool {

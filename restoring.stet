@@ -1,7 +1,10 @@
-// Rebuilds a table from its saved form.
+// Rebuilds a table from its saved form, and has damage.stet check each step.
 
-import ./damage { Damage, check_possible, is_well_formed }
-import ./numbers { Merger, NewNumber, OldNumber, filing_order, looks_new, reads_as_new }
+import ./damage {
+  Damage, check_can_place, check_can_report, check_conflicts, check_no_gap, check_rebuilt,
+  check_saved, is_well_formed,
+}
+import ./numbers { Merger, NewNumber, OldNumber, filing_order, reads_as_new }
 import ./saving { SavedTable, UnplacedRow, saved_form }
 import ./tables { Case, Reason, Row, StrayLink, Table }
 
@@ -26,12 +29,7 @@ pub fn restore(saved: SavedTable) -> Table fails Damage {
   claim if succeeds { saved.rows.size == saved.row_count }
   claim if succeeds { result.has_none_that_reads_as_new() }
 
-  check_count("rows", saved.rows.size, saved.row_count)
-  check_count("unplaced numbers", saved.unplaced.size, saved.unplaced_count)
-  in_conflict = saved.conflicts.sum(numbers => numbers.size)
-  check_count("numbers in conflict", in_conflict, saved.numbers_in_conflict)
-  if saved.edition == Int.max_value() { fail Damage { why: "no edition could follow it" } }
-
+  check_saved(saved)
   (first, second) = saved.former_divisions
   var table = Table.empty(Merger { first, second, merged: saved.division }, saved.edition)
 
@@ -51,9 +49,7 @@ pub fn restore(saved: SavedTable) -> Table fails Damage {
   restore_unplaced(edit table, saved.unplaced)
   table.set_made_from(saved.made_from)
   table.set_stray_links(saved.stray_links)
-  check_count("stray links", saved.stray_links.size, saved.stray_link_count)
-  check_count("different stray links", table.stray_links.size, saved.stray_link_count)
-  check_possible(table, saved.rows)
+  check_rebuilt(table, saved)
   table
 }
 
@@ -93,22 +89,13 @@ fn restore_row(edit table: Table, row: Row) fails Damage {
     if (old table).entry(number) is some(entry) { table.entry(number) == entry }
   }
 
+  check_can_place(table, row)
   Row { former, merged, is_lead, filed, edition } = row
-  check_can_add(table, former)
-  if merged.division != table.division { fail Damage { why: "{merged} has another code" } }
-  if edition > table.edition { fail Damage { why: "{former} is from a later edition" } }
-
   case = Case { number: former, filed, edition }
   if is_lead {
-    if table.entry(merged) is not none { fail Damage { why: "{merged} has more than one lead" } }
     given = table.add_lead(case, merged.year, merged.case_type)
-    if given != merged { fail Damage { why: "{given} has no lead" } }
+    check_no_gap(given, merged)
   } else {
-    entry = table.entry(merged) else fail Damage { why: "{merged} has no lead" }
-    if filed.day_number() < entry.filed.day_number() {
-      fail Damage { why: "{former} was filed before its lead" }
-    }
-
     table.add_member(case, merged)
   }
 }
@@ -126,41 +113,15 @@ fn restore_unplaced(edit table: Table, rows: [UnplacedRow]) fails Damage {
   for at, row in in_order {
     invariant reports_just(table, in_order[..at]) and table.has_none_that_reads_as_new()
 
-    check_can_add(table, row.former)
+    check_can_report(table, row, conflicts)
     reason: Reason = match row.reason {
       :faulty(fault) => :faulty(fault)
       :consolidated_with(other) => :consolidated_with(other)
       :stray_link(on, to) => :stray_link(on, to)
-      :in_conflict(first) => {
-        :in_conflict(conflicts.get(first)
-          else fail Damage { why: "no conflict begins with {first}" })
-      }
+      :in_conflict(first) => :in_conflict(conflicts[first])
     }
 
     table.add_unplaced(row.former, reason, row.filed)
-  }
-}
-
-fn check_conflicts(table: Table, conflicts: [List<NewNumber>]) fails Damage {
-  var seen = Set<NewNumber>()
-  for numbers in conflicts {
-    if numbers.size < 2 { fail Damage { why: "a conflict has fewer than two numbers" } }
-    for number in numbers {
-      if table.entry(number) is none { fail Damage { why: "{number} has no lead" } }
-      if seen.has(number) { fail Damage { why: "{number} is among its conflicts twice" } }
-      seen.add(number)
-    }
-  }
-}
-
-fn check_can_add(table: Table, former: OldNumber) fails Damage {
-  if table.has(former) { fail Damage { why: "{former} is in it twice" } }
-  if looks_new(former, table.division) { fail Damage { why: "{former} looks like a new number" } }
-}
-
-fn check_count(what: Str, found: Int, saved: Int) fails Damage {
-  if found != saved {
-    fail Damage { why: "its {what} come to {found}, but {saved} were saved" }
   }
 }
 
