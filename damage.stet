@@ -131,19 +131,22 @@ fn check_row(table: Table, row: Row) fails Damage {
   }
 }
 
-// Checks a number that has to be on a docket.
-fn check_listed(table: Table, former: OldNumber, is_reported_blank: Bool = false) fails Damage {
+// Checks a number that a docket has to list, and that isn't reported as blank.
+fn check_listed(table: Table, former: OldNumber) fails Damage {
+  check_division(table, former)
+  if is_blank(former) {
+    fail Damage { why: "{former} is blank, but isn't reported so" }
+  }
+}
+
+fn check_division(table: Table, former: OldNumber) fails Damage {
   (first, second) = table.former_divisions
   if former.division != first and former.division != second {
     fail Damage { why: "{former} is in neither division" }
   }
-
-  match (plain_spelling(former.printed).is_empty(), is_reported_blank) {
-    (true, false) => fail Damage { why: "{former} is blank, but isn't reported so" }
-    (false, true) => fail Damage { why: "{former} is reported as blank, but isn't" }
-    else => {}
-  }
 }
+
+fn is_blank(former: OldNumber) -> Bool { plain_spelling(former.printed).is_empty() }
 
 fn case_of(row: Row) -> Case {
   Case { number: row.former, filed: row.filed, edition: row.edition }
@@ -180,56 +183,36 @@ fn check_serials(histories: Histories) fails Damage {
   }
 }
 
-// What a table shows of the groups that have published numbers. Each goes by its first number.
-type Groups {
-  conflict_of: Map<NewNumber, NewNumber> = Map(),
-  first_strays: Map<NewNumber, StrayLink> = Map(),
-  // These have a waiting case that's held back by a stray link or a conflict, so they have no
-  // fault.
-  faultless: Set<NewNumber> = Set(),
+fn check_report(table: Table, histories: Histories) fails Damage {
+  check_conflicts_placed_nothing(table, histories)
+
+  strays = reported_links(table).keys().sorted_by(link => link.order())
+  for link in strays {
+    if not can_be_stray(table, histories, link) {
+      fail Damage { why: "{link.on} can't have a stray link to {link.to}" }
+    }
+  }
+
+  evidence = Evidence.new(table, strays)
+  for former, reason in table.unplaced {
+    check_reported_number(table, former, reason)
+    is_dated = table.filing_date(former) is not none
+    if is_dated == (reason is :faulty(_)) or not can_be_true(table, evidence, reason) {
+      fail Damage { why: "{former} has a reason that can't be true" }
+    }
+  }
+
+  check_unlisted(table, histories, evidence)
 }
 
-fn Groups.of(self, number: NewNumber) -> NewNumber { @conflict_of.get(number) else number }
-
-fn check_report(table: Table, histories: Histories) fails Damage {
-  var groups = Groups {}
+fn check_conflicts_placed_nothing(table: Table, histories: Histories) fails Damage {
   for numbers in table.conflicts {
     for number in numbers {
       if histories[number].latest == table.edition {
         fail Damage { why: "{number} is in conflict, but this edition placed a case under it" }
       }
-
-      groups.conflict_of[number] = numbers[0]
     }
   }
-
-  for link in reported_links(table).keys().sorted_by(link => link.order()) {
-    if not can_be_stray(table, histories, link) {
-      fail Damage { why: "{link.on} can't have a stray link to {link.to}" }
-    }
-
-    if table.resolve(:former(link.on)) is some(merged) {
-      _ = groups.first_strays.get_or_insert(groups.of(merged), link)
-    }
-  }
-
-  for former, reason in table.unplaced {
-    if reason is not :faulty(:not_listed) {
-      check_listed(table, former, is_reported_blank: reason is :faulty(:blank_number))
-    }
-
-    is_dated = table.filing_date(former) is not none
-    if is_dated == (reason is :faulty(_)) or not can_be_true(table, groups, reason) {
-      fail Damage { why: "{former} has a reason that can't be true" }
-    }
-
-    if reason is :in_conflict(numbers) { groups.faultless.add(numbers.value[0]) }
-    if reason is :stray_link(on, _) and table.resolve(:former(on)) is some(merged) {
-      groups.faultless.add(groups.of(merged))
-    }
-  }
-
-  check_unlisted(table, histories, groups)
 }
 
 fn can_be_stray(table: Table, histories: Histories, link: StrayLink) -> Bool {
@@ -254,37 +237,101 @@ fn can_be_stray(table: Table, histories: Histories, link: StrayLink) -> Bool {
   }
 }
 
+// What a report shows of the groups that have published numbers. Each goes by its first number.
+type Evidence {
+  first_in_conflict: Map<NewNumber, NewNumber> = Map(),
+  first_strays: Map<NewNumber, StrayLink> = Map(),
+}
+
+// `strays` are the table's reported links, in order.
+fn Evidence.new(table: Table, strays: [StrayLink]) -> Evidence {
+  var evidence = Evidence {}
+  for numbers in table.conflicts {
+    for number in numbers { evidence.first_in_conflict[number] = numbers[0] }
+  }
+
+  for link in strays {
+    if table.resolve(:former(link.on)) is some(merged) {
+      _ = evidence.first_strays.get_or_insert(evidence.group_of(merged), link)
+    }
+  }
+
+  evidence
+}
+
+fn Evidence.group_of(self, number: NewNumber) -> NewNumber {
+  @first_in_conflict.get(number) else number
+}
+
+fn check_reported_number(table: Table, former: OldNumber, reason: Reason) fails Damage {
+  match reason {
+    :faulty(:not_listed) => {}  // A link may give any division and any text.
+    :faulty(:blank_number) => {
+      check_division(table, former)
+      if not is_blank(former) {
+        fail Damage { why: "{former} is reported as blank, but isn't" }
+      }
+    }
+    else => check_listed(table, former)
+  }
+}
+
 // A group's reason is its fault, or else its first stray link, or else its conflict.
-fn can_be_true(table: Table, groups: Groups, reason: Reason) -> Bool {
+fn can_be_true(table: Table, evidence: Evidence, reason: Reason) -> Bool {
   match reason {
     :faulty(_) => true
     :consolidated_with(other) => table.unplaced.get(other) is some(:faulty(_))
     :stray_link(on, to) => if table.resolve(:former(on)) is some(merged) {
-      groups.first_strays.get(groups.of(merged)) == StrayLink { on, to }
+      evidence.first_strays.get(evidence.group_of(merged)) == StrayLink { on, to }
     } else {
       table.unplaced.get(on) == reason
     }
-    :in_conflict(numbers) => not groups.first_strays.has(numbers.value[0])
+    :in_conflict(numbers) => not evidence.first_strays.has(numbers.value[0])
   }
 }
 
-// An unlisted number needs a docket that links to it. If no reason blames it, that docket's group
-// has no sound waiting case, or blames an earlier fault. What serves the first serves the rest.
-fn check_unlisted(table: Table, histories: Histories, groups: Groups) fails Damage {
+// A number that's on neither docket is only reported because some docket links to it. Usually that
+// docket's reason blames it, by `:consolidated_with`. If no reason does, the table has to have a
+// docket that could link to it and not blame it.
+fn check_unlisted(table: Table, histories: Histories, evidence: Evidence) fails Damage {
   blamed = Set.of(table.unplaced.filter_map((_, reason) => {
     if reason is :consolidated_with(other) { other } else { none }
   }))
 
+  // Only the first is checked, since a docket that could link to it could link to the later ones.
   unblamed = table.unplaced.keys().filter(former => not blamed.has(former))
   unlisted =
     unblamed.first_where(former => table.unplaced[former] is :faulty(:not_listed)) else return
-  can_be_linked = blamed.any(other => filing_order(other, none) < filing_order(unlisted, none))
-    or unblamed.any(former => table.unplaced[former] is :faulty(fault) and fault != :not_listed)
-    or histories.any((number, history) => {
-      history.latest < table.edition and not groups.faultless.has(groups.of(number))
-    })
 
-  if not can_be_linked {
-    fail Damage { why: "no docket can have linked to {unlisted}" }
+  // A group only blames its first fault, so the link may be in one that blames an earlier number.
+  if blamed.any(other => filing_order(other, none) < filing_order(unlisted, none)) { return }
+
+  // Or it may be on a docket that's reported for a fault of its own, and holds nobody back.
+  if unblamed.any(former => table.unplaced[former] is :faulty(fault) and fault != :not_listed) {
+    return
   }
+
+  // Or it may be on a placed case's docket, where it's a fault in that case's group.
+  if can_a_published_group_have_a_fault(table, histories, evidence) { return }
+  fail Damage { why: "no docket can have linked to {unlisted}" }
+}
+
+// A fault would be the reason for all that wait in its group. So a group has none if this edition
+// placed a case in it, or if a case there waits on a stray link or a conflict.
+fn can_a_published_group_have_a_fault(
+  table: Table,
+  histories: Histories,
+  evidence: Evidence,
+) -> Bool {
+  var faultless = Set<NewNumber>()
+  for _, reason in table.unplaced {
+    if reason is :in_conflict(numbers) { faultless.add(numbers.value[0]) }
+    if reason is :stray_link(on, _) and table.resolve(:former(on)) is some(merged) {
+      faultless.add(evidence.group_of(merged))
+    }
+  }
+
+  histories.any((number, history) => {
+    history.latest < table.edition and not faultless.has(evidence.group_of(number))
+  })
 }
