@@ -274,8 +274,8 @@ fn read_both(merger: Merger) -> List<Docket> fails PrepareError {
 fn read_division(division: Str) -> List<Docket> fails PrepareError {
   match Records.read_dockets(division) {
     :found(listed) => {
-      if listed.first_where(docket => docket.number.division != division) is some(stray) {
-        fail :not_read(division, "the service's answer included {stray.number}")
+      if listed.first_where(docket => docket.number.division != division) is some(misfiled) {
+        fail :not_read(division, "the service's answer included {misfiled.number}")
       }
 
       listed

@@ -56,12 +56,13 @@ pub Reason is Shown {
       :faulty(fault) => fault.explanation
       :consolidated_with(other) => "it's consolidated with {other}, which couldn't be placed"
       :stray_link(on, to) => "{on} is linked to {to}, which {too_early}"
-      :in_conflict(numbers) => "its group has several published numbers: {listed(numbers.value)}"
+      :in_conflict(numbers) =>
+        "its group has several published numbers: {with_commas(numbers.value)}"
     }
   }
 }
 
-fn listed(numbers: [NewNumber]) -> Text { numbers.map(number => number.text()).join(", ") }
+fn with_commas(numbers: [NewNumber]) -> Text { numbers.map(number => number.text()).join(", ") }
 
 // What some text from a filing or a letter refers to.
 pub type Lookup =
@@ -84,14 +85,14 @@ pub type Table {
   unplaced_dates: Map<OldNumber, time.Date> = Map(),
   entries: NamedIdMap<NewNumber, Entry> = NamedIdMap.new(),
   cases: NamedIdMap<OldNumber, Case> = NamedIdMap.new(),
-  links: Groups<Entry, Case> = Groups.new(),
+  cases_by_entry: Groups<Entry, Case> = Groups.new(),
   last_serials: Map<(Year, CaseType), Size> = Map(),
   by_spelling: Map<Text, List<OldNumber>> = Map(),
 }
-  // Every stored link leads to an entry, and every old number has one.
-  claim @links.joins(@entries.by_id, @cases.by_id)
+  // Every case is under an entry, and both are in the table.
+  claim @cases_by_entry.joins(@entries.by_id, @cases.by_id)
   claim every id: Id<Case> {
-    if @cases.has(id) { @links.owner_of(id) is not none }
+    if @cases.has(id) { @cases_by_entry.owner_of(id) is not none }
   }
 
   // An old number is stored under its own name.
@@ -114,14 +115,14 @@ pub type Table {
   claim every id: Id<Entry> {
     if @entries.get(id) is some(entry) {
       @cases.find(entry.lead) is some(lead)
-        and @links.owner_of(lead) == id
+        and @cases_by_entry.owner_of(lead) == id
         and @cases.at(lead).filed == entry.filed
     }
   }
 
   // No case was filed before its lead.
   claim every id: Id<Case> {
-    if @cases.get(id) is some(case) and @links.owner_of(id) is some(owner) {
+    if @cases.get(id) is some(case) and @cases_by_entry.owner_of(id) is some(owner) {
       @entries.at(owner).filed.day_number() <= case.filed.day_number()
     }
   }
@@ -176,7 +177,7 @@ pub fn Table.resolve(self, number: Number) -> NewNumber? {
   claim never panics
 
   id = match number {
-    :former(former) => try @links.owner_of(try @cases.find(former))
+    :former(former) => try @cases_by_entry.owner_of(try @cases.find(former))
     :merged(merged) => try @entries.find(merged)
   }
 
@@ -280,7 +281,7 @@ pub fn Table.members(self, number: NewNumber) -> List<OldNumber> {
   claim result.all_distinct(former => former)
 
   id = @entries.find(number) else return []
-  members = @in_filing_order(@links.members_of(id), first: @entries.at(id).lead)
+  members = @in_filing_order(@cases_by_entry.members_of(id), first: @entries.at(id).lead)
   members.map(member => @cases.at(member).number)
 }
 
@@ -310,7 +311,7 @@ pub fn Table.rows(self) -> List<Row> {
 
   @in_filing_order(@cases.by_id.ids()).map(id => {
     Case { number: former, filed, edition } = @cases.at(id)
-    entry = @entries.at(@links.owner_of(id) else panic("every case has an entry"))
+    entry = @entries.at(@cases_by_entry.owner_of(id) else panic("every case has an entry"))
     Row { former, merged: entry.number, is_lead: entry.lead == former, filed, edition }
   })
 }
@@ -353,7 +354,7 @@ pub fn Table.report(self) -> Text {
   }
 
   for numbers in @conflicts {
-    report.add("{listed(numbers)}: these are consolidated, but each keeps its own cases\n")
+    report.add("{with_commas(numbers)}: these are consolidated, but each keeps its own cases\n")
   }
 
   report
@@ -415,7 +416,7 @@ internal fn Table.add_lead(edit self, lead: Case, year: Year, case_type: CaseTyp
   entry = @entries.add(number, Entry { number, lead: lead.number, filed: lead.filed })
     else panic("the serial is new")
   case = @cases.add(lead.number, lead) else panic("a case is only placed once")
-  @links.put(entry, case)
+  @cases_by_entry.put(entry, case)
   add_spelling(edit @by_spelling, lead.number)
   number
 }
@@ -439,7 +440,7 @@ internal fn Table.add_member(edit self, member: Case, number: NewNumber) {
 
   entry = @entries.find(number) else panic("a lead is placed before its members")
   case = @cases.add(member.number, member) else panic("a case is only placed once")
-  @links.put(entry, case)
+  @cases_by_entry.put(entry, case)
   add_spelling(edit @by_spelling, member.number)
   if member.filed.day_number() < @entries.at(entry).filed.day_number() {
     @entries.at(entry) = Entry { number, lead: member.number, filed: member.filed }
@@ -522,24 +523,24 @@ fn add_spelling(edit by_spelling: Map<Text, List<OldNumber>>, number: OldNumber)
   by_spelling.get_or_insert(plain_spelling(number.printed), []).push(number)
 }
 
-pub proof fn new_number_resolves_to_itself(numbers: Table, number: Number) {
-  claim if numbers.resolve(number) is some(found) { numbers.resolve(:merged(found)) == found }
-  claim if number is :merged(merged) and numbers.resolve(number) is some(found) { found == merged }
+pub proof fn new_number_resolves_to_itself(table: Table, number: Number) {
+  claim if table.resolve(number) is some(found) { table.resolve(:merged(found)) == found }
+  claim if number is :merged(merged) and table.resolve(number) is some(found) { found == merged }
 }
 
-pub proof fn serials_have_no_gap(numbers: Table, number: NewNumber, lower: NewNumber) {
-  require numbers.entry(number) is not none
+pub proof fn serials_have_no_gap(table: Table, number: NewNumber, lower: NewNumber) {
+  require table.entry(number) is not none
   require lower == NewNumber { ..number, serial: lower.serial } and lower.serial <= number.serial
 
-  claim numbers.entry(lower) is some(entry) and numbers.resolve(:former(entry.lead)) == lower
+  claim table.entry(lower) is some(entry) and table.resolve(:former(entry.lead)) == lower
 }
 
-pub proof fn lead_is_earliest(numbers: Table, former: OldNumber) {
-  claim if numbers.resolve(:former(former)) is some(merged) {
-    numbers.entry(merged) is some(entry)
-      and numbers.resolve(:former(entry.lead)) == merged
-      and numbers.case(entry.lead)?.filed == entry.filed
-      and numbers.case(former) is some(case)
+pub proof fn lead_is_earliest(table: Table, former: OldNumber) {
+  claim if table.resolve(:former(former)) is some(merged) {
+    table.entry(merged) is some(entry)
+      and table.resolve(:former(entry.lead)) == merged
+      and table.case(entry.lead)?.filed == entry.filed
+      and table.case(former) is some(case)
       and entry.filed.day_number() <= case.filed.day_number()
   }
 }
