@@ -380,10 +380,11 @@ internal spec fn Table.is_of(self, merger: Merger) -> Bool {
       or @former_divisions == (merger.second, merger.first))
 }
 
-// Returns the start of the next edition, which has the same cases and an empty report.
+// Returns the start of the next edition, which has the same cases and an empty report. It has no
+// `made_from` yet, since a fingerprint is slow to work out, and isn't needed if nothing changes.
 internal fn Table.successor(self) -> Table {
   claim result.division == @division and result.former_divisions == @former_divisions
-  claim result.edition == @edition + 1 and result.unplaced.is_empty()
+  claim result.edition == @edition + 1 and result.unplaced.is_empty() and result.made_from is none
   claim every former: OldNumber { result.places_alike(self, former) }
   claim every number: NewNumber { result.entry(number) == @entry(number) }
 
@@ -391,6 +392,7 @@ internal fn Table.successor(self) -> Table {
   Table {
     ..self,
     edition: @edition + 1,
+    made_from: none,
     unplaced: Map(),
     stray_links: Set(),
     conflicts: [],
