@@ -2,5 +2,5 @@
 # It's built first, since `stet run` doesn't optimize and would take over a minute.
 set -eu
 mkdir -p tmp
-stet build bench/mistakes.stet -o tmp/mistakes
+stet build large/mistakes.stet -o tmp/mistakes
 tmp/mistakes

@@ -1,37 +1,20 @@
 // Publishes half a million dockets, adds to them, and checks the edition that's read back.
 // test/large.sh runs it.
 
-import renumbering { Docket, Merger, OldNumber, Records, SavedTable }
+import renumbering { Docket, OldNumber, Records }
 import time
-
-// North's cases are all in the first edition. South's are only repaired after it's published.
-const cases_per_division = 250_000
+import ./court { LargeCourt, WrongAnswer, cases_per_division, merger, number_at }
 
 // This many of South's cases stand alone, as many join North's, and the rest wait on a conflict of
 // 50,000 numbers. A copy of those in each reason wouldn't fit in memory.
 const batch = 100_000
 
-type GrowingCourt { saved: SavedTable? = none }
-
-GrowingCourt is Records {
-  fn read_dockets(self, division: Str) -> Records.read_dockets {
-    :found(List.filled_by(cases_per_division, at => {
-      if division == "North" { north_docket(at) } else { south_docket(at, @saved is not none) }
-    }))
-  }
-
-  fn read_table(self, _division: Str) -> Records.read_table {
-    :found(@saved else return :not_published)
-  }
-
-  fn write_table(edit self, table: SavedTable) -> Records.write_table {
-    if not table.follows(@saved) { return :has_other_table }
-    @saved = table
-    :saved
-  }
+// North's cases are all in the first edition. South's are only repaired after it's published.
+fn repaired_dockets(division: Str, published: Int) -> List<Docket> {
+  List.filled_by(cases_per_division, at => {
+    if division == "North" { north_docket(at) } else { south_docket(at, published > 0) }
+  })
 }
-
-fn number_at(division: Str, at: Int) -> OldNumber { OldNumber { division, printed: "CV-{at}" } }
 
 // Every other link to one of North's cases gives its new number.
 fn link_to_north(at: Int) -> OldNumber {
@@ -59,20 +42,9 @@ fn south_docket(at: Int, is_repaired: Bool) -> Docket {
   docket
 }
 
-type WrongAnswer { about: Text }
-
-WrongAnswer is Shown {
-  fn text(self) -> Text { "the second edition is wrong about {@about}" }
-}
-
 fn main() {
-  with Records = GrowingCourt {} {
-    renumbering.publish(renumbering.prepare(Merger {
-      first: "North",
-      second: "South",
-      merged: "CEN",
-    }))
-
+  with Records = LargeCourt { dockets_of: repaired_dockets } {
+    renumbering.publish(renumbering.prepare(merger()))
     renumbering.publish(renumbering.prepare_supplement("CEN"))
 
     table = renumbering.read_back("CEN")
