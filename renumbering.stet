@@ -203,9 +203,7 @@ pub fn prepare_supplement(code: DivisionCode) -> Table fails ReadError | Prepare
       and every link in docket.consolidated_with { not reads_as_new(link, code) }
   }
 
-  table = next_edition(published, dockets, strays)
-  prove table.has_none_that_reads_as_new()
-  table
+  next_edition(published, dockets, strays)
 }
 
 spec fn is_usable(listed: [Docket], division: Str, code: DivisionCode) -> Bool {

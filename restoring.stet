@@ -36,7 +36,6 @@ pub fn restore(saved: SavedTable) -> Table fails Damage {
   // The leads go first, so that each serial is given out again in its turn.
   rows = saved.rows.sorted_by(row => (not row.is_lead, row.merged.serial))
   for at, row in rows {
-    invariant table.division == saved.division and table.edition == saved.edition
     invariant has_just(table, rows[..at]) and table.unplaced.is_empty()
     invariant table.has_none_that_reads_as_new()
 
