@@ -14,6 +14,9 @@ pub type StrayRule { pub readonly published: read Table, pub readonly reported: 
 pub fn StrayRule.new(published: Table, listed: Set<OldNumber>) -> StrayRule {
   from published
 
+  claim identical(result.published, published)
+  claim identical(result.reported, still_reported(published, listed))
+
   StrayRule { published, reported: still_reported(published, listed) }
 }
 
