@@ -6,8 +6,8 @@ import ./tables { Case, Reason, StrayLink, Table }
 
 // `head` is the first record in the group, and has to have had its turn unless it's this one.
 // `numbers` are the group's published numbers, and `stray` its first stray link. A first edition's
-// groups have neither.
-pub fn place(
+// groups have neither, and this is inlined so that a first edition doesn't pay for them.
+pub inline fn place(
   edit table: Table,
   record: Record,
   head: Record,
