@@ -30,10 +30,11 @@
 ### The report
 - A docket's stray links to one number share a line.
 - A group that has a fault is still a conflict, and a conflict ends when its links are removed.
+- A report whose lines only change places has changed, and makes a new edition.
 - A reported number that's no longer listed or linked to is in no later edition.
 - Where an old number is printed, a line break or another control character in it is shown by its code, as in `<U+000A>`. The rows have it as it was stored.
 
 ### The records service
 - A read fails if a deadline or a cancel interrupts it, whatever the provider then answers. The provider sets its own time limits, but a read of one division or one table is given up after 24 hours.
-- Two tables differ if their reports' lines only change places, or if any date differs, even a member's or a held-back case's. It makes no difference which of the two divisions is named first.
-- A saved table is damaged if it's another code's.
+- A first edition that's prepared again only counts as the same if its dates are too, including those of members and of held-back cases. It makes no difference which of the two divisions is named first.
+- If the service answers with another code's table, that counts as damage.
